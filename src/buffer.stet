@@ -1,0 +1,81 @@
+// One vehicle's undelivered packets at one access point. They're kept in the order that they were
+// sent, so forwarded packets go ahead of the fresh ones that were held back for them.
+import ./messages { Packet }
+
+pub type Capacity = Size where it >= 1
+
+// What became of the packets that reached an access point.
+pub data Counts {
+  arrived: Size = 0,
+  delivered: Size = 0,  // The vehicle confirmed these.
+  forwarded: Size = 0,
+  overflowed: Size = 0,  // These were dropped because the buffer was full.
+  stale: Size = 0,       // These were dropped as duplicates, or as the vehicle had a later packet.
+}
+
+pub type Buffer<T: Owned + Copy> {
+  pub readonly capacity: Capacity,
+  pub readonly packets: Deque<Packet<T>>,
+  // The last packet that the vehicle has confirmed.
+  pub readonly confirmed: Size = 0,
+  pub readonly counts: Counts = Counts {},
+}
+  claim @packets.size <= @capacity
+  claim @counts.arrived
+    == @packets.size + @counts.delivered + @counts.forwarded + @counts.overflowed + @counts.stale
+  claim is_in_order(@packets.items(), @confirmed)
+
+spec fn is_in_order<T: Owned + Copy>(packets: [Packet<T>], confirmed: Int) -> Bool {
+  every i in 0..packets.size {
+    packets[i].sequence > confirmed
+      and every j in 0..i { packets[j].sequence < packets[i].sequence }
+  }
+}
+
+// All of the buffer's memory is set aside here.
+pub fn Buffer.new(capacity: Capacity) -> Buffer<T> {
+  var packets = Deque<Packet<T>>()
+  packets.reserve(capacity)
+  Buffer { capacity, packets }
+}
+
+// Keeps a packet, or counts why not. One that has been kept is never pushed out by another.
+pub fn Buffer.add(edit self, take packet: Packet<T>) {
+  // A packet usually belongs at the back, so the search starts there.
+  var at = @packets.size
+  while at > 0 and @packets[at - 1].sequence > packet.sequence { at -= 1 }
+
+  @counts.arrived += 1
+  if packet.sequence == @confirmed {
+    // The old point delivered it, and the vehicle left before saying so.
+    @counts.delivered += 1
+  } else if packet.sequence < @confirmed
+      or (at > 0 and @packets[at - 1].sequence == packet.sequence) {
+    @counts.stale += 1
+  } else if @packets.size == @capacity {
+    @counts.overflowed += 1
+  } else if at == @packets.size {
+    @packets.push_back(packet)
+  } else {
+    @packets.insert(at, packet)
+  }
+}
+
+// Lets go of every packet up to the last one that the vehicle has received.
+pub fn Buffer.confirm(edit self, received: Size) {
+  while @packets.size > 0 and @packets[0].sequence <= received {
+    invariant is_in_order(@packets.items(), @confirmed)
+
+    if @packets[0].sequence == received { @counts.delivered += 1 } else { @counts.stale += 1 }
+    @packets.pop_front()
+  }
+
+  @confirmed = max(@confirmed, received)
+}
+
+// Takes out the oldest packet, to be sent on to another access point.
+pub fn Buffer.forward(edit self) -> Packet<T>? {
+  packet = try @packets.pop_front()
+  @counts.forwarded += 1
+  packet
+}

@@ -1,0 +1,62 @@
+fn filled(capacity: Capacity, sequences: [Int]) -> Buffer<Int> {
+  var buffer = Buffer<Int>.new(capacity)
+  for sequence in sequences { buffer.add(Packet { sequence, payload: sequence * 10 }) }
+  buffer
+}
+
+fn sequences_in(buffer: Buffer<Int>) -> List<Int> {
+  List.filled_by(buffer.packets.size, i => Int(buffer.packets[i].sequence))
+}
+
+test "forwarded packets go ahead of fresh ones" {
+  expect sequences_in(filled(8, [4, 5, 1, 2, 6, 3])) == [1, 2, 3, 4, 5, 6]
+}
+
+test "a full buffer drops what arrives, and counts it" {
+  buffer = filled(2, [4, 5, 6, 1])
+  expect sequences_in(buffer) == [4, 5]
+  expect buffer.counts == Counts { arrived: 4, overflowed: 2 }
+}
+
+test "a packet that the vehicle already has takes no room, and isn't an overflow" {
+  var buffer = filled(1, [6])
+  buffer.confirm(5)
+  buffer.add(Packet { sequence: 5, payload: 50 })
+  expect buffer.counts == Counts { arrived: 2, delivered: 1 }
+}
+
+type Small = Int where 1 <= it <= 12
+type Step = add(Small) | confirm(Small) | forward
+
+test "it agrees with a plain list" (capacity: Small, steps: List<Step>) {
+  var buffer = Buffer<Int>.new(capacity), kept = List<Int>(), confirmed = 0, counts = Counts {}
+  for step in steps {
+    match step {
+      :add(sequence) => {
+        buffer.add(Packet { sequence, payload: sequence * 10 })
+        counts.arrived += 1
+        if kept.has(sequence) { counts.stale += 1 } else { kept.push(sequence) }
+      }
+      :confirm(received) => {
+        buffer.confirm(received)
+        confirmed = max(confirmed, received)
+      }
+      :forward => {
+        oldest = kept.min()
+        expect buffer.forward()?.payload == oldest.map(sequence => sequence * 10)
+        if oldest is not none { counts.forwarded += 1 }
+        kept.retain(sequence => sequence != oldest)
+      }
+    }
+
+    counts.delivered += kept.count(sequence => sequence == confirmed)
+    counts.stale += kept.count(sequence => sequence < confirmed)
+    kept.retain(sequence => sequence > confirmed)
+    if kept.size > capacity {
+      _ = kept.pop()
+      counts.overflowed += 1
+    }
+
+    expect sequences_in(buffer) == kept.sorted() and buffer.counts == counts
+  }
+}
