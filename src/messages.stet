@@ -1,4 +1,20 @@
 // What vehicles, access points and the gateway say to each other. The caller carries all of it.
 
+// An access point's number.
+pub type Point = u16
+
+// One stay at an access point. A vehicle numbers its visits from 1, so that a message about an
+// earlier one can be told apart, even if the vehicle has come back to the same point.
+pub data Visit { number: Size, point: Point }
+
 // The gateway numbers each vehicle's packets from 1.
 pub data Packet<T: Owned + Copy> { sequence: Size, payload: T }
+
+// Tells an access point that the gateway has stopped sending to it, and where the vehicle went.
+pub data Release { ended: Size, next: Visit }
+
+// What an access point is sent over the wired network. An end marker says that no more packets
+// will be forwarded for the visit with that number.
+pub type Message<T: Owned + Copy> = packet(Packet<T>) | release(Release) | end_marker(Size)
+
+pub data Envelope<T: Owned + Copy> { to: Point, message: Message<T> }

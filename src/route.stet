@@ -1,0 +1,50 @@
+// The gateway's side of a handover.
+import ./messages { Envelope, Packet, Release, Visit }
+
+// What the gateway keeps for one vehicle: where it is, and how many packets it has been sent.
+pub type Route<T: Owned + Copy> { pub readonly visit: Visit?, pub readonly sent: Size }
+
+pub data NotAttached {}
+
+NotAttached is Shown {
+  fn text(self) -> Text { "the vehicle hasn't joined an access point yet" }
+}
+
+pub fn Route.new() -> Route<T> { Route { visit: none, sent: 0 } }
+
+// Numbers a packet, and addresses it to the vehicle's access point.
+pub fn Route.send(edit self, take payload: T) -> Envelope<T> fails NotAttached {
+  claim fails == (@visit is none) and @visit == old @visit
+  claim @sent == old @sent + if succeeds { 1 } else { 0 }
+  claim if succeeds {
+    result.to == @visit?.point
+      and result.message is :packet(packet)
+      and packet.sequence == @sent
+      and identical(packet.payload, old payload)
+  }
+
+  visit = @visit else fail NotAttached {}
+  @sent += 1
+  Envelope { to: visit.point, message: :packet(Packet { sequence: @sent, payload }) }
+}
+
+// Handles an access point's request for the vehicle's packets, and returns the message to send.
+// It returns none for a request that a later visit has overtaken.
+pub fn Route.switch(edit self, next: Visit) -> Envelope<T>? {
+  claim @sent == old @sent
+  claim @visit == if old @visit is some(v) and v.number >= next.number { v } else { next }
+
+  if @visit is some(current) {
+    if next.number < current.number { return none }
+    if next.number > current.number {
+      @visit = next
+      release = Release { ended: current.number, next }
+      return Envelope { to: current.point, message: :release(release) }
+    }
+  } else {
+    @visit = next
+  }
+
+  // There's no old point, or the new one has given up on it and asked again.
+  Envelope { to: next.point, message: :end_marker(next.number) }
+}
