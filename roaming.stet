@@ -7,17 +7,25 @@ must only panic explicitly
 import ./src/buffer
 import ./src/messages
 import ./src/route
+import ./src/session
 
 // At the gateway, one for each vehicle.
 pub type Route<T: Owned + Copy> = route.Route<T>
 pub type NotAttached = route.NotAttached
 
+// At each access point, one for each vehicle.
+pub type Session<T: Owned + Copy> = session.Session<T>
+pub type Limits = session.Limits
+pub type Capacity = buffer.Capacity
 pub type Counts = buffer.Counts
 
 // What the caller carries between them.
 pub type Point = messages.Point
 pub type Visit = messages.Visit
 pub type Packet<T: Owned + Copy> = messages.Packet<T>
+pub type Poll = messages.Poll
+pub type Reply<T: Owned + Copy> = messages.Reply<T>
 pub type Release = messages.Release
 pub type Message<T: Owned + Copy> = messages.Message<T>
 pub type Envelope<T: Owned + Copy> = messages.Envelope<T>
+pub type Outgoing<T: Owned + Copy> = messages.Outgoing<T>

@@ -10,6 +10,13 @@ pub data Visit { number: Size, point: Point }
 // The gateway numbers each vehicle's packets from 1.
 pub data Packet<T: Owned + Copy> { sequence: Size, payload: T }
 
+// Sent by radio. It asks for the packet after `received`, and confirms that one. The first poll of
+// a visit also joins the access point.
+pub data Poll { visit: Visit, received: Size }
+
+// The answer to a poll. `has_more` says that other packets are waiting or being held back.
+pub data Reply<T: Owned + Copy> { visit: Visit, packet: Packet<T>?, has_more: Bool }
+
 // Tells an access point that the gateway has stopped sending to it, and where the vehicle went.
 pub data Release { ended: Size, next: Visit }
 
@@ -18,3 +25,6 @@ pub data Release { ended: Size, next: Visit }
 pub type Message<T: Owned + Copy> = packet(Packet<T>) | release(Release) | end_marker(Size)
 
 pub data Envelope<T: Owned + Copy> { to: Point, message: Message<T> }
+
+// What an access point sends over the wired network. A visit is for the gateway's `Route.switch`.
+pub type Outgoing<T: Owned + Copy> = to_gateway(Visit) | to_point(Envelope<T>)

@@ -1,0 +1,2 @@
+// The time this long after a test began.
+pub fn at(elapsed: Duration) -> MonotonicTime { MonotonicTime.distant_past() + elapsed }

@@ -1,0 +1,122 @@
+// An access point's side of a handover.
+//
+// The new point hears a poll, starts to hold packets back, and asks the gateway to switch. The
+// gateway releases the old point, which forwards what it still has and then an end marker. That
+// ends the hold.
+import ./buffer { Buffer, Capacity, Counts }
+import ./messages { Envelope, Message, Outgoing, Point, Poll, Release, Reply, Visit }
+
+pub data Limits {
+  capacity: Capacity = 32,     // Queued, held and forwarded packets all share this many places.
+  max_pause: Duration = 50ms,  // How long fresh packets may be held back for the end marker.
+} where max_pause > 0s
+
+// What one access point keeps for one vehicle.
+pub type Session<T: Owned + Copy> {
+  pub readonly point: Point,
+  max_pause: Duration,
+  buffer: Buffer<T>,
+  visit: Size = 0,   // The number of the vehicle's latest visit here, or 0 before its first.
+  marked: Size = 0,  // The latest visit whose end marker has come.
+  is_holding: Bool = false,
+  // When the session last decided to ask the gateway. During a hold, that's when the hold began.
+  asked_at: MonotonicTime = MonotonicTime.distant_past(),
+  owes_request: Bool = false,
+  release: Release? = none,  // The latest one.
+  owes_marker: Bool = false,
+  // How many pauses were ended by `max_pause`, and not by an end marker.
+  pub readonly timeouts: Size = 0,
+}
+
+pub fn Session.new(point: Point, limits: Limits = Limits {}) -> Session<T> {
+  Session { point, max_pause: limits.max_pause, buffer: Buffer<T>.new(limits.capacity) }
+}
+
+pub fn Session.counts(self) -> Counts { @buffer.counts }
+
+// How many packets are in the buffer.
+pub fn Session.waiting(self) -> Size { @buffer.packets.size }
+
+// Whether this point is ready to give the vehicle its packets.
+pub fn Session.is_serving(self) -> Bool { @visit > 0 and not @is_holding and not @has_left() }
+
+fn Session.has_left(self) -> Bool { @release is some(release) and release.next.number > @visit }
+
+// Whether a poll is for this point, and not from a visit that it knows to be over.
+fn Session.accepts(self, visit: Visit) -> Bool {
+  visit.point == @point and visit.number >= max(@visit, @release?.next.number else 1)
+}
+
+// Answers a poll, or returns none if this point should keep quiet. The same packet is offered until
+// a poll confirms it.
+pub fn Session.answer(edit self, poll: Poll, now: MonotonicTime) -> Reply<T>? {
+  if not @accepts(poll.visit) { return none }
+
+  if poll.visit.number > @visit {
+    @visit = poll.visit.number
+    @is_holding = true
+    @ask_gateway(now)
+  } else if @marked < @visit and now - @asked_at >= @max_pause {
+    if @is_holding { @timeouts += 1 }
+    @is_holding = false
+
+    // It may be the request that was lost, and then no packet would ever come here.
+    @ask_gateway(now)
+  }
+
+  @buffer.confirm(poll.received)
+  if @is_holding {
+    return Reply { visit: poll.visit, packet: none, has_more: true }
+  }
+
+  Reply { visit: poll.visit, packet: @buffer.packets.first(), has_more: @waiting() > 1 }
+}
+
+fn Session.ask_gateway(edit self, now: MonotonicTime) {
+  @asked_at = now
+  @owes_request = true
+}
+
+// Takes a message from the gateway or from another access point.
+pub fn Session.receive(edit self, take message: Message<T>) {
+  match take message {
+    :packet(packet) => @buffer.add(packet)
+
+    // A point that has restarted ignores the end of a visit that it has forgotten. The vehicle may
+    // have come back since, and two points would then forward the same packets to each other.
+    :release(release) => if (@release?.ended else 0) < release.ended <= @visit {
+      @release = release
+      @owes_marker = true
+    }
+    :end_marker(number) => if @marked < number <= @visit {
+      @marked = number
+      if number == @visit { @is_holding = false }
+    }
+  }
+}
+
+// Returns the next thing to send over the wired network. After each `answer` or `receive`, call
+// this until it returns none.
+pub fn Session.next_outgoing(edit self) -> Outgoing<T>? {
+  if @owes_request {
+    @owes_request = false
+    return :to_gateway(Visit { number: @visit, point: @point })
+  }
+
+  release = try @release
+  to = release.next.point
+
+  // If the vehicle is already back, its packets stay here, and only the marker goes.
+  if @has_left() and @buffer.forward() is some(packet) {
+    return :to_point(Envelope { to, message: :packet(packet) })
+  }
+
+  // After two quick handovers, packets from the point before this one may still be on their way
+  // here. Our marker has to follow those too, so it waits for theirs.
+  if @owes_marker and @marked >= release.ended {
+    @owes_marker = false
+    return :to_point(Envelope { to, message: :end_marker(release.next.number) })
+  }
+
+  none
+}

@@ -1,0 +1,135 @@
+import ./helpers { at }
+import ./messages { Packet }
+
+const here: Point = 1
+const there: Point = 2
+
+fn poll(number: Size, received: Size) -> Poll {
+  Poll { visit: Visit { number, point: here }, received }
+}
+
+fn packet(sequence: Size) -> Message<Int> { :packet(Packet { sequence, payload: sequence }) }
+
+fn release(ended: Size) -> Message<Int> {
+  :release(Release { ended, next: Visit { number: ended + 1, point: there } })
+}
+
+fn onward(message: Message<Int>) -> Outgoing<Int> { :to_point(Envelope { to: there, message }) }
+
+// Returns the number of the packet that answers a poll, or 0 if the reply is empty.
+fn Session.offer(edit self, request: Poll, elapsed: Duration = 0s) -> Int {
+  reply = @answer(request, at(elapsed)) else panic("the poll wasn't answered")
+  reply.packet?.sequence else 0
+}
+
+fn Session.drain(edit self) -> List<Outgoing<T>> {
+  var sent = List<Outgoing<T>>()
+  while @next_outgoing() is some(outgoing) { sent.push(outgoing) }
+  sent
+}
+
+// A session whose vehicle has just joined, and whose request has gone to the gateway.
+fn joined(number: Size) -> Session<Int> {
+  var session = Session<Int>.new(here)
+  _ = session.offer(poll(number, 0))
+  expect session.drain() == [:to_gateway(Visit { number, point: here })]
+  session
+}
+
+fn serving(sequences: [Int]) -> Session<Int> {
+  var session = joined(1)
+  session.receive(:end_marker(1))
+  for sequence in sequences { session.receive(packet(sequence)) }
+  session
+}
+
+test "a packet is offered until it's confirmed" {
+  var session = serving([1, 2])
+  expect session.answer(poll(1, 0), at(0s))?.has_more == true
+  expect session.offer(poll(1, 0)) == 1 and session.offer(poll(1, 1)) == 2
+  expect session.answer(poll(1, 1), at(0s))?.has_more == false
+  expect session.offer(poll(1, 2)) == 0 and session.counts().delivered == 2
+}
+
+test "the new point holds fresh packets back until the end marker" {
+  var session = joined(2)
+  session.receive(packet(3))
+  session.receive(packet(1))
+  expect session.offer(poll(2, 0), 49ms) == 0 and not session.is_serving()
+  session.receive(packet(2))
+  session.receive(:end_marker(2))
+  for received in 0..3 {
+    expect session.offer(poll(2, received), 49ms) == received + 1
+  }
+
+  expect session.is_serving() and session.timeouts == 0
+}
+
+test "the old point forwards what's undelivered, then an end marker, and answers no more" {
+  var session = serving([1, 2, 3])
+  _ = session.offer(poll(1, 1))
+  session.receive(release(1))
+  expect not session.is_serving() and session.answer(poll(1, 1), at(0s)) is none
+  expect session.drain() == [onward(packet(2)), onward(packet(3)), onward(:end_marker(2))]
+
+  session.receive(release(1))
+  expect session.drain() == []
+}
+
+test "with no end marker the pause ends on time, and what's then too late is counted" {
+  var session = joined(2)
+  session.receive(packet(3))
+  expect session.offer(poll(2, 0), 50ms) == 3 and session.timeouts == 1
+  _ = session.offer(poll(2, 3), 51ms)
+  session.receive(packet(2))
+  expect session.offer(poll(2, 3), 52ms) == 0 and session.counts().stale == 1
+}
+
+test "the gateway is asked again until a marker comes" {
+  var session = joined(2)
+  for (elapsed, requests) in [(49ms, 0), (50ms, 1), (99ms, 0), (100ms, 1)] {
+    _ = session.offer(poll(2, 0), elapsed)
+    expect session.drain().size == requests
+  }
+
+  session.receive(:end_marker(2))
+  _ = session.offer(poll(2, 0), 1s)
+  expect session.drain() == [] and session.timeouts == 1
+}
+
+test "a point that's left during its hold sends its marker after the one that it waits for" {
+  var session = joined(2)
+  session.receive(release(2))
+  expect session.drain() == []
+  session.receive(packet(1))
+  session.receive(:end_marker(2))
+  expect session.drain() == [onward(packet(1)), onward(:end_marker(3))]
+}
+
+test "if the vehicle is back before the release comes, its packets stay" {
+  var session = serving([1])
+  _ = session.offer(poll(3, 0))
+  session.receive(release(1))
+  expect session.drain() == [:to_gateway(Visit { number: 3, point: here }), onward(:end_marker(2))]
+  session.receive(:end_marker(3))
+  expect session.offer(poll(3, 0)) == 1
+}
+
+test "another visit's marker doesn't end the hold" {
+  var session = joined(3)
+  session.receive(:end_marker(each(1, 4)))
+  expect not session.is_serving()
+}
+
+test "a poll for another point, or from an earlier visit, gets no answer" {
+  var session = joined(3)
+  overheard = Poll { visit: Visit { number: 4, point: there }, received: 0 }
+  expect session.answer(each(overheard, poll(1, 0)), at(0s)) is none
+}
+
+test "a point that has restarted ignores the end of a visit that it has forgotten" {
+  var session = Session<Int>.new(here)
+  session.receive(packet(1))
+  session.receive(release(1))
+  expect session.drain() == []
+}
