@@ -8,6 +8,13 @@ import ./src/buffer
 import ./src/messages
 import ./src/route
 import ./src/session
+import ./src/settings
+
+// On each vehicle.
+pub type Settings = settings.Settings
+pub type Dbm = settings.Dbm
+pub type Wait = settings.Wait
+pub type Smoothing = settings.Smoothing
 
 // At the gateway, one for each vehicle.
 pub type Route<T: Owned + Copy> = route.Route<T>

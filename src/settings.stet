@@ -1,0 +1,19 @@
+// How eagerly a vehicle roams.
+
+// A received signal's strength, as radios report it.
+pub type Dbm = i8
+
+pub type Wait = Duration where it >= 0s
+
+// The upper limit keeps the smoothing's arithmetic within 64 bits.
+pub type Smoothing = Duration where 0s <= it <= 1h
+
+pub data Settings {
+  // A working link is left only for a point that has been this much stronger, for all of `dwell`.
+  margin_db: u8 = 6,
+  dwell: Wait = 500ms,
+  // Roughly how far back the smoothed signal looks. With 0s, readings are used as they come.
+  smoothing: Smoothing = 200ms,
+  // A neighbor that goes unheard for longer than this is forgotten, along with its lead.
+  forget_after: Wait = 500ms,
+}

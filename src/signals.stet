@@ -1,0 +1,103 @@
+// Smooths a vehicle's signal readings, and times how long each neighbor has been ahead of the
+// point that serves it. Only points that were heard lately are kept, so the work for a reading
+// doesn't grow with the depot.
+import ./messages { Point }
+import ./settings { Dbm, Settings, Smoothing }
+
+// Levels are in millionths of a decibel, so that even closely spaced readings move them.
+pub const one_db = 1_000_000
+pub type Level = Int where -128 * one_db <= it <= 127 * one_db
+
+pub data Track {
+  point: Point,
+  level: Level,
+  heard_at: MonotonicTime,
+  // The reading since which it has led the serving point by the margin, without a break.
+  ahead_since: MonotonicTime? = none,
+}
+
+pub type Signals {
+  pub readonly settings: Settings,
+  pub readonly serving: Track? = none,
+  pub readonly neighbors: List<Track> = [],
+}
+
+pub fn Signals.new(settings: Settings) -> Signals { Signals { settings } }
+
+// Moves a level toward a reading. A reading counts for the time since the one before, so the link
+// that's heard on every poll and a neighbor that's seldom scanned follow a change equally fast.
+fn smoothed(level: Level, reading: Dbm, gap: Duration, smoothing: Smoothing) -> Level {
+  target = Int(reading) * one_db
+  if gap >= smoothing { return target }
+  if gap <= 0s { return level }
+  level + (target - level) * gap.micros() / smoothing.micros()
+}
+
+// A tie is never a lead, even with a margin of 0, or two equal points would swap forever.
+fn is_ahead(level: Level, serving: Level, margin_db: u8) -> Bool {
+  level > serving and level - serving >= Int(margin_db) * one_db
+}
+
+pub fn Signals.hear(edit self, point: Point, reading: Dbm, now: MonotonicTime) {
+  if edit @serving is some(serving) and serving.point == point {
+    serving.level = smoothed(serving.level, reading, now - serving.heard_at, @settings.smoothing)
+    serving.heard_at = now
+    for edit track in @neighbors {
+      if not is_ahead(track.level, serving.level, @settings.margin_db) { track.ahead_since = none }
+    }
+
+    return
+  }
+
+  @neighbors.retain(track => now - track.heard_at <= @settings.forget_after)
+  if @neighbors.find_where(track => track.point == point) is some(at) {
+    @neighbors[at] = @updated(@neighbors[at], reading, now)
+  } else {
+    first = Track { point, level: Int(reading) * one_db, heard_at: now }
+    @neighbors.push(@updated(first, reading, now))
+  }
+}
+
+fn Signals.updated(self, track: Track, reading: Dbm, now: MonotonicTime) -> Track {
+  level = smoothed(track.level, reading, now - track.heard_at, @settings.smoothing)
+  leads = @serving is some(serving) and is_ahead(level, serving.level, @settings.margin_db)
+  ahead_since: MonotonicTime? = if leads { track.ahead_since else now } else { none }
+  Track { point: track.point, level, heard_at: now, ahead_since }
+}
+
+// Drops a neighbor that a scan couldn't hear.
+pub fn Signals.forget(edit self, point: Point) { @neighbors.retain(track => track.point != point) }
+
+// Makes a neighbor the serving point. Every lead was over the old one, so they all start again.
+pub fn Signals.serve_from(edit self, next: Track) {
+  @forget(next.point)
+  if @serving is some(left) { @neighbors.push(left) }
+  @serving = Track { ..next, ahead_since: none }
+  for edit track in @neighbors { track.ahead_since = none }
+}
+
+// The strongest neighbor that has stayed ahead for the whole dwell time. The lead is measured
+// between readings, so a point can't win by being heard once and then waited for.
+pub fn Signals.challenger(self, now: MonotonicTime) -> Track? {
+  @strongest_where(track => {
+    track.ahead_since is some(since)
+      and track.heard_at - since >= @settings.dwell
+      and now - track.heard_at <= @settings.forget_after
+  })
+}
+
+// The strongest neighbor whose last reading is at most this old.
+pub fn Signals.strongest(self, max_age: Duration, now: MonotonicTime) -> Track? {
+  @strongest_where(track => now - track.heard_at <= max_age)
+}
+
+fn Signals.strongest_where(self, is_wanted: fn(Track) -> Bool) -> Track? {
+  var best: Track? = none
+  for track in @neighbors {
+    if is_wanted(track) and not (best is some(other) and other.level >= track.level) {
+      best = track
+    }
+  }
+
+  best
+}
