@@ -9,8 +9,12 @@ import ./src/messages
 import ./src/route
 import ./src/session
 import ./src/settings
+import ./src/vehicle
 
 // On each vehicle.
+pub type Vehicle = vehicle.Vehicle
+pub type Handover = vehicle.Handover
+pub type Reason = vehicle.Reason
 pub type Settings = settings.Settings
 pub type Dbm = settings.Dbm
 pub type Wait = settings.Wait

@@ -16,4 +16,6 @@ pub data Settings {
   smoothing: Smoothing = 200ms,
   // A neighbor that goes unheard for longer than this is forgotten, along with its lead.
   forget_after: Wait = 500ms,
+  // A link stops counting as working once every poll for this long has gone unanswered.
+  lost_after: Wait = 60ms,
 }

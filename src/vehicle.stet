@@ -1,0 +1,95 @@
+// The vehicle's side of a handover. It decides when to move, and takes packets only from the point
+// that it chose last.
+import ./messages { Packet, Point, Poll, Reply, Visit }
+import ./settings { Dbm, Settings }
+import ./signals { Signals, Track }
+
+pub type Reason = first_link | better_signal | link_lost
+
+pub data Handover { from: Point?, to: Point, reason: Reason }
+
+// A run of unanswered polls.
+data Silence { first: MonotonicTime, last: MonotonicTime }
+
+pub type Vehicle {
+  signals: Signals,
+  visit_number: Size = 0,
+  silence: Silence? = none,
+  // The number of the last packet that was handed to the caller.
+  pub readonly received: Size = 0,
+  // How many packets before that one never came.
+  pub readonly missed: Size = 0,
+}
+
+pub fn Vehicle.new(settings: Settings = Settings {}) -> Vehicle {
+  Vehicle { signals: Signals.new(settings) }
+}
+
+// The vehicle's stay at its access point, or none before it has found one.
+pub fn Vehicle.visit(self) -> Visit? {
+  Visit { number: @visit_number, point: try @signals.serving?.point }
+}
+
+// Whether the vehicle has a link that hasn't been silent for `lost_after`. Silence is measured
+// between polls, so a vehicle that stops polling for a while doesn't lose its link.
+pub fn Vehicle.has_working_link(self) -> Bool {
+  @signals.serving is not none
+    and not (@silence is some(run) and run.last - run.first >= @signals.settings.lost_after)
+}
+
+// The next poll to send. Report how it went with `receive` or `note_no_reply`.
+pub fn Vehicle.poll(self) -> Poll? { Poll { visit: try @visit(), received: @received } }
+
+// Takes a reply and the strength that it was heard at, and returns its packet if that's a new one.
+pub fn Vehicle.receive<T: Owned + Copy>(
+  edit self,
+  take reply: Reply<T>,
+  reading: Dbm,
+  now: MonotonicTime,
+) -> Packet<T>? {
+  if reply.visit != @visit() { return none }
+  @silence = none
+  @signals.hear(reply.visit.point, reading, now)
+
+  packet = try take reply.packet
+  if packet.sequence <= @received { return none }
+  @missed += packet.sequence - @received - 1
+  @received = packet.sequence
+  packet
+}
+
+pub fn Vehicle.note_no_reply(edit self, now: MonotonicTime) {
+  @silence = Silence { first: @silence?.first else now, last: now }
+}
+
+// Takes what a scan heard of a point, which is none if it didn't answer. A beacon that was
+// overheard can be given here too.
+pub fn Vehicle.note_scan(edit self, point: Point, reading: Dbm?, now: MonotonicTime) {
+  if reading is some(dbm) { @signals.hear(point, dbm, now) } else { @signals.forget(point) }
+}
+
+// Moves to another access point if it's time to. Later polls go to that one.
+pub fn Vehicle.roam(edit self, now: MonotonicTime) -> ignorable Handover? {
+  from = @signals.serving?.point
+  reason: Reason = if from is none {
+    :first_link
+  } else if @has_working_link() {
+    :better_signal
+  } else {
+    :link_lost
+  }
+
+  next = try if reason is :better_signal { @signals.challenger(now) } else { @fallback(now) }
+  @signals.serve_from(next)
+  @visit_number += 1
+  @silence = none
+  Handover { from, to: next.point, reason }
+}
+
+// Where to go with no working link. Whatever hid the old point may hide others too, so only a
+// reading from after it fell silent counts.
+fn Vehicle.fallback(self, now: MonotonicTime) -> Track? {
+  var max_age: Duration = @signals.settings.forget_after
+  if @silence is some(run) { max_age = min(max_age, now - run.first) }
+  @signals.strongest(max_age, now)
+}

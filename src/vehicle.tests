@@ -1,0 +1,119 @@
+import ./helpers { at }
+
+const unsmoothed = Settings { smoothing: 0s }
+
+// A vehicle that has joined point 0, at -70 dBm.
+fn joined(settings: Settings = unsmoothed) -> Vehicle {
+  var vehicle = Vehicle.new(settings)
+  vehicle.note_scan(0, -70, at(0s))
+  expect vehicle.roam(at(0s)) == Handover { from: none, to: 0, reason: :first_link }
+  vehicle
+}
+
+fn reply(number: Size, point: Point, sequence: Size) -> Reply<Int> {
+  Reply { visit: Visit { number, point }, packet: Packet { sequence, payload: 0 }, has_more: false }
+}
+
+test "a vehicle that has heard nothing has nobody to poll" {
+  var vehicle = Vehicle.new()
+  expect vehicle.roam(at(0s)) is none and vehicle.poll() is none and not vehicle.has_working_link()
+}
+
+test "each packet is handed over once and in order, and gaps are counted" {
+  var vehicle = joined()
+  for (sequence, is_new) in [(1, true), (1, false), (4, true), (3, false), (5, true)] {
+    expect (vehicle.receive(reply(1, 0, sequence), -70, at(0s)) is not none) == is_new
+  }
+
+  expect vehicle.missed == 2 and vehicle.poll()?.received == 5
+}
+
+test "after a handover, only the new point is polled and listened to" {
+  var vehicle = joined()
+  for elapsed in [0s, 500ms] { vehicle.note_scan(1, -60, at(elapsed)) }
+  expect vehicle.roam(at(500ms)) == Handover { from: 0, to: 1, reason: :better_signal }
+  expect vehicle.poll()?.visit == Visit { number: 2, point: 1 }
+  expect vehicle.receive(reply(1, 0, 1), -70, at(500ms)) is none
+  expect vehicle.receive(reply(2, 1, 1), -60, at(500ms)) is not none
+}
+
+test "a lost link is left at once, even for a weaker point" {
+  var vehicle = joined()
+  vehicle.note_no_reply(at(10ms))
+  vehicle.note_scan(1, -90, at(20ms))
+  vehicle.note_scan(2, -85, at(30ms))
+  vehicle.note_no_reply(at(69ms))
+  expect vehicle.roam(at(69ms)) is none
+  vehicle.note_no_reply(at(70ms))
+  expect vehicle.roam(at(70ms)) == Handover { from: 0, to: 2, reason: :link_lost }
+  expect vehicle.roam(at(70ms)) is none
+}
+
+test "a lost link isn't left for a point that was last heard before the silence" {
+  var vehicle = joined()
+  vehicle.note_scan(1, -50, at(9ms))
+  for elapsed in [10ms, 70ms] { vehicle.note_no_reply(at(elapsed)) }
+  expect vehicle.roam(at(70ms)) is none and vehicle.poll()?.visit.point == 0
+
+  _ = vehicle.receive(reply(1, 0, 1), -70, at(80ms))
+  expect vehicle.has_working_link()
+}
+
+test "one missed poll and a long sleep don't lose the link" {
+  var vehicle = joined()
+  vehicle.note_no_reply(at(10ms))
+  vehicle.note_scan(1, -60, at(1h))
+  expect vehicle.roam(at(1h)) is none
+}
+
+type Nearby = Point where it <= 2
+type Strength = Dbm where -76 <= it <= -62
+type Pause = Int where 0 <= it <= 30
+type Event = heard(Nearby, Strength) | unheard(Nearby)
+
+// What every point last read, after an event.
+data Snapshot { ms: Int, event: Event, levels: [Int?; 3] }
+
+// The rule in the spec's words, worked out from the whole history: a point may be chosen if two of
+// its readings are a dwell apart, and it has been 3 dB better ever since the first.
+fn has_stayed_better(history: [Snapshot], point: Point, serving: Point) -> Bool {
+  var latest: Int? = none
+  for snapshot in reverse history {
+    level = snapshot.levels[point] else return false
+    if level - (snapshot.levels[serving] else return false) < 3 { return false }
+    if snapshot.event is :heard(heard, _) and heard == point {
+      if (latest else snapshot.ms) - snapshot.ms >= 20 { return true }
+      latest = latest else snapshot.ms
+    }
+  }
+
+  false
+}
+
+test "a working link is left exactly when another has stayed better" (steps: List<(Event, Pause)>) {
+  var vehicle = joined(Settings { margin_db: 3, dwell: 20ms, smoothing: 0s, forget_after: 24h })
+  var history = List<Snapshot>(), levels: [Int?; 3] = [-70, none, none], serving: Point = 0, ms = 0
+  for (event, pause) in steps {
+    ms += pause
+    match event {
+      :heard(point, strength) => {
+        vehicle.note_scan(point, strength, at(1ms * ms))
+        levels[point] = Int(strength)
+      }
+      :unheard(point) => {
+        vehicle.note_scan(point, none, at(1ms * ms))
+        if point != serving { levels[point] = none }
+      }
+    }
+
+    history.push(Snapshot { ms, event, levels })
+    better = [Point(0), 1, 2].filter(point => has_stayed_better(history, point, serving))
+    if vehicle.roam(at(1ms * ms)) is some(handover) {
+      expect better == [handover.to]
+      serving = handover.to
+      history.clear()
+    } else {
+      expect better == []
+    }
+  }
+}
