@@ -18,4 +18,6 @@ pub data Settings {
   forget_after: Wait = 500ms,
   // A link stops counting as working once every poll for this long has gone unanswered.
   lost_after: Wait = 60ms,
+  // The least time between scans, while polls are being answered.
+  scan_interval: Wait = 20ms,
 }

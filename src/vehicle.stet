@@ -1,6 +1,7 @@
 // The vehicle's side of a handover. It decides when to move, and takes packets only from the point
 // that it chose last.
 import ./messages { Packet, Point, Poll, Reply, Visit }
+import ./scanner { Scanner }
 import ./settings { Dbm, Settings }
 import ./signals { Signals, Track }
 
@@ -13,6 +14,10 @@ data Silence { first: MonotonicTime, last: MonotonicTime }
 
 pub type Vehicle {
   signals: Signals,
+  scanner: Scanner,
+  // Whether the last poll left nothing to fetch, and no scan has been made since.
+  is_idle: Bool = false,
+  scanned_at: MonotonicTime? = none,
   visit_number: Size = 0,
   silence: Silence? = none,
   // The number of the last packet that was handed to the caller.
@@ -21,8 +26,9 @@ pub type Vehicle {
   pub readonly missed: Size = 0,
 }
 
-pub fn Vehicle.new(settings: Settings = Settings {}) -> Vehicle {
-  Vehicle { signals: Signals.new(settings) }
+// `points` lists the access points to scan for.
+pub fn Vehicle.new(points: [Point], settings: Settings = Settings {}) -> Vehicle {
+  Vehicle { signals: Signals.new(settings), scanner: Scanner.new(points) }
 }
 
 // The vehicle's stay at its access point, or none before it has found one.
@@ -49,6 +55,7 @@ pub fn Vehicle.receive<T: Owned + Copy>(
 ) -> Packet<T>? {
   if reply.visit != @visit() { return none }
   @silence = none
+  @is_idle = not reply.has_more
   @signals.hear(reply.visit.point, reading, now)
 
   packet = try take reply.packet
@@ -60,6 +67,26 @@ pub fn Vehicle.receive<T: Owned + Copy>(
 
 pub fn Vehicle.note_no_reply(edit self, now: MonotonicTime) {
   @silence = Silence { first: @silence?.first else now, last: now }
+
+  // A failing link builds up a backlog. If that counted as busy, the vehicle would stop scanning
+  // just when it needs another point.
+  @is_idle = true
+}
+
+// Returns a point to scan now, if the radio can be spared. Report what it heard with `note_scan`.
+// Once the vehicle has an access point, there's always a poll between two scans.
+pub fn Vehicle.next_scan(edit self, now: MonotonicTime) -> Point? {
+  if not @may_scan(now) { return none }
+  @is_idle = false
+  @scanned_at = now
+  strongest = @signals.strongest(@signals.settings.forget_after, now)
+  @scanner.next([strongest?.point], @signals.serving?.point)
+}
+
+fn Vehicle.may_scan(self, now: MonotonicTime) -> Bool {
+  if @signals.serving is none { return true }
+  is_too_soon = @scanned_at is some(last) and now - last < @signals.settings.scan_interval
+  @is_idle and (@silence is not none or not is_too_soon)
 }
 
 // Takes what a scan heard of a point, which is none if it didn't answer. A beacon that was
@@ -83,6 +110,7 @@ pub fn Vehicle.roam(edit self, now: MonotonicTime) -> ignorable Handover? {
   @signals.serve_from(next)
   @visit_number += 1
   @silence = none
+  @is_idle = false
   Handover { from, to: next.point, reason }
 }
 

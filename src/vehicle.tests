@@ -1,10 +1,11 @@
 import ./helpers { at }
 
+const points: [Point; 6] = [0, 1, 2, 3, 4, 5]
 const unsmoothed = Settings { smoothing: 0s }
 
 // A vehicle that has joined point 0, at -70 dBm.
 fn joined(settings: Settings = unsmoothed) -> Vehicle {
-  var vehicle = Vehicle.new(settings)
+  var vehicle = Vehicle.new(points, settings)
   vehicle.note_scan(0, -70, at(0s))
   expect vehicle.roam(at(0s)) == Handover { from: none, to: 0, reason: :first_link }
   vehicle
@@ -15,7 +16,7 @@ fn reply(number: Size, point: Point, sequence: Size) -> Reply<Int> {
 }
 
 test "a vehicle that has heard nothing has nobody to poll" {
-  var vehicle = Vehicle.new()
+  var vehicle = Vehicle.new(points)
   expect vehicle.roam(at(0s)) is none and vehicle.poll() is none and not vehicle.has_working_link()
 }
 
@@ -64,6 +65,49 @@ test "one missed poll and a long sleep don't lose the link" {
   vehicle.note_no_reply(at(10ms))
   vehicle.note_scan(1, -60, at(1h))
   expect vehicle.roam(at(1h)) is none
+}
+
+test "a vehicle with no access point scans without a break" {
+  var vehicle = Vehicle.new(points)
+  for point in points { expect vehicle.next_scan(at(0s)) == point }
+}
+
+test "a vehicle scans only when no packets wait, and not too often" {
+  var vehicle = joined()
+  expect vehicle.next_scan(at(0s)) is none
+  for (elapsed, has_more, scans) in [
+    (1ms, true, false),
+    (2ms, false, true),
+    (21ms, false, false),
+    (22ms, false, true),
+    (1s, true, false),
+  ] {
+    _ = vehicle.receive(Reply { ..reply(1, 0, 1), has_more }, -70, at(elapsed))
+    expect (vehicle.next_scan(at(elapsed)) is not none) == scans
+  }
+}
+
+test "each unanswered poll allows one scan, even with packets waiting" {
+  var vehicle = joined()
+  _ = vehicle.receive(Reply { ..reply(1, 0, 1), has_more: true }, -70, at(0s))
+  for elapsed in [1ms, 2ms, 3ms] {
+    vehicle.note_no_reply(at(elapsed))
+    expect vehicle.next_scan(at(elapsed)) is not none and vehicle.next_scan(at(elapsed)) is none
+  }
+}
+
+fn Vehicle.scans(edit self, count: Size, elapsed: Duration) -> List<Point> {
+  List.filled(count, 0).filter_map(_ => {
+    @note_no_reply(at(elapsed))
+    @next_scan(at(elapsed))
+  })
+}
+
+test "the strongest neighbor gets every other scan" {
+  var vehicle = joined()
+  vehicle.note_scan(4, -65, at(0s))
+  vehicle.note_scan(2, -80, at(0s))
+  expect vehicle.scans(6, 0s) == [4, 1, 4, 2, 4, 3]
 }
 
 type Nearby = Point where it <= 2
