@@ -1,5 +1,6 @@
 // The vehicle's side of a handover. It decides when to move, and takes packets only from the point
 // that it chose last.
+import ./followers { Followers }
 import ./messages { Packet, Point, Poll, Reply, Visit }
 import ./scanner { Scanner }
 import ./settings { Dbm, Settings }
@@ -15,6 +16,8 @@ data Silence { first: MonotonicTime, last: MonotonicTime }
 pub type Vehicle {
   signals: Signals,
   scanner: Scanner,
+  followers: Followers = Followers.new(),
+  last_answered: Point? = none,
   // Whether the last poll left nothing to fetch, and no scan has been made since.
   is_idle: Bool = false,
   scanned_at: MonotonicTime? = none,
@@ -25,6 +28,7 @@ pub type Vehicle {
   // How many packets before that one never came.
   pub readonly missed: Size = 0,
 }
+  claim @missed <= @received
 
 // `points` lists the access points to scan for.
 pub fn Vehicle.new(points: [Point], settings: Settings = Settings {}) -> Vehicle {
@@ -58,6 +62,13 @@ pub fn Vehicle.receive<T: Owned + Copy>(
   @is_idle = not reply.has_more
   @signals.hear(reply.visit.point, reading, now)
 
+  // A handover is only learned from once the new point has answered.
+  if @last_answered is some(from) and from != reply.visit.point {
+    @followers.learn(from, reply.visit.point)
+  }
+
+  @last_answered = reply.visit.point
+
   packet = try take reply.packet
   if packet.sequence <= @received { return none }
   @missed += packet.sequence - @received - 1
@@ -79,9 +90,18 @@ pub fn Vehicle.next_scan(edit self, now: MonotonicTime) -> Point? {
   if not @may_scan(now) { return none }
   @is_idle = false
   @scanned_at = now
-  strongest = @signals.strongest(@signals.settings.forget_after, now)
-  @scanner.next([strongest?.point], @signals.serving?.point)
+  @scanner.next(@shortlist(now), @signals.serving?.point)
 }
+
+// The points that are worth scanning more often than the sweep would.
+fn Vehicle.shortlist(self, now: MonotonicTime) -> [Point?; 4] {
+  strongest = @signals.strongest(@signals.settings.forget_after, now)?.point
+  likely = @followers.likely(@last_answered else return [strongest, none, none, none])
+  [strongest, likely[0], likely[1], likely[2]]
+}
+
+// The point that has usually come after this one, going by this vehicle's own handovers.
+pub fn Vehicle.likely_after(self, point: Point) -> Point? { @followers.likely(point)[0] }
 
 fn Vehicle.may_scan(self, now: MonotonicTime) -> Bool {
   if @signals.serving is none { return true }

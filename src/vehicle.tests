@@ -110,6 +110,31 @@ test "the strongest neighbor gets every other scan" {
   expect vehicle.scans(6, 0s) == [4, 1, 4, 2, 4, 3]
 }
 
+// Loses the link, and moves to a point that then answers or doesn't.
+fn Vehicle.move_to(edit self, point: Point, elapsed: Duration, answers: Bool = true) {
+  @note_no_reply(at(elapsed))
+  now = at(elapsed + 60ms)
+  @note_no_reply(now)
+  @note_scan(point, -70, now)
+  expect @roam(now)?.to == point
+  if answers { _ = @receive(reply(@visit_number, point, 1), -70, now) }
+}
+
+test "the point that usually comes next is scanned before it's in range" {
+  var vehicle = joined()
+  for i, point in [Point(1), 5, 1] { vehicle.move_to(point, 1s * i) }
+  expect vehicle.likely_after(1) == 5 and vehicle.likely_after(5) == 1
+  expect vehicle.scans(6, 1m) == [5, 0, 5, 2, 5, 3]
+}
+
+test "a point that never answered isn't learned" {
+  var vehicle = joined()
+  vehicle.move_to(1, 1s)
+  vehicle.move_to(2, 2s, answers: false)
+  vehicle.move_to(3, 3s)
+  expect vehicle.likely_after(1) == 3 and vehicle.likely_after(2) is none
+}
+
 type Nearby = Point where it <= 2
 type Strength = Dbm where -76 <= it <= -62
 type Pause = Int where 0 <= it <= 30
