@@ -36,7 +36,6 @@ pub type Visit = messages.Visit
 pub type Packet<T: Owned + Copy> = messages.Packet<T>
 pub type Poll = messages.Poll
 pub type Reply<T: Owned + Copy> = messages.Reply<T>
-pub type Release = messages.Release
 pub type Message<T: Owned + Copy> = messages.Message<T>
 pub type Envelope<T: Owned + Copy> = messages.Envelope<T>
 pub type Outgoing<T: Owned + Copy> = messages.Outgoing<T>

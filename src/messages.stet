@@ -17,14 +17,14 @@ pub data Poll { visit: Visit, received: Size }
 // The answer to a poll. `has_more` says that other packets are waiting or being held back.
 pub data Reply<T: Owned + Copy> { visit: Visit, packet: Packet<T>?, has_more: Bool }
 
-// Tells an access point that the gateway has stopped sending to it, and where the vehicle went.
-pub data Release { ended: Size, next: Visit }
+// What an access point is sent over the wired network.
+pub type Message<T: Owned + Copy> =
+  | packet(Packet<T>)
+  | release(Visit)  // The gateway has stopped sending here, and this is where the vehicle went.
+  | end_marker      // The point before this one has forwarded all that it had.
 
-// What an access point is sent over the wired network. An end marker says that no more packets
-// will be forwarded for the visit with that number.
-pub type Message<T: Owned + Copy> = packet(Packet<T>) | release(Release) | end_marker(Size)
-
-pub data Envelope<T: Owned + Copy> { to: Point, message: Message<T> }
+// A message for the access point `to.point`, about the vehicle's visit there.
+pub data Envelope<T: Owned + Copy> { to: Visit, message: Message<T> }
 
 // What an access point sends over the wired network. A visit is for the gateway's `Route.switch`.
 pub type Outgoing<T: Owned + Copy> = to_gateway(Visit) | to_point(Envelope<T>)

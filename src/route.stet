@@ -1,5 +1,5 @@
 // The gateway's side of a handover.
-import ./messages { Envelope, Packet, Release, Visit }
+import ./messages { Envelope, Packet, Visit }
 
 // What the gateway keeps for one vehicle: where it is, and how many packets it has been sent.
 pub type Route<T: Owned + Copy> { pub readonly visit: Visit?, pub readonly sent: Size }
@@ -17,7 +17,7 @@ pub fn Route.send(edit self, take payload: T) -> Envelope<T> fails NotAttached {
   claim fails == (@visit is none) and @visit == old @visit
   claim @sent == old @sent + if succeeds { 1 } else { 0 }
   claim if succeeds {
-    result.to == @visit?.point
+    result.to == @visit
       and result.message is :packet(packet)
       and packet.sequence == @sent
       and identical(packet.payload, old payload)
@@ -25,7 +25,7 @@ pub fn Route.send(edit self, take payload: T) -> Envelope<T> fails NotAttached {
 
   visit = @visit else fail NotAttached {}
   @sent += 1
-  Envelope { to: visit.point, message: :packet(Packet { sequence: @sent, payload }) }
+  Envelope { to: visit, message: :packet(Packet { sequence: @sent, payload }) }
 }
 
 // Handles an access point's request for the vehicle's packets, and returns the message to send.
@@ -38,13 +38,12 @@ pub fn Route.switch(edit self, next: Visit) -> Envelope<T>? {
     if next.number < current.number { return none }
     if next.number > current.number {
       @visit = next
-      release = Release { ended: current.number, next }
-      return Envelope { to: current.point, message: :release(release) }
+      return Envelope { to: current, message: :release(next) }
     }
   } else {
     @visit = next
   }
 
   // There's no old point, or the new one has given up on it and asked again.
-  Envelope { to: next.point, message: :end_marker(next.number) }
+  Envelope { to: next, message: :end_marker }
 }

@@ -4,12 +4,15 @@
 // gateway releases the old point, which forwards what it still has and then an end marker. That
 // ends the hold.
 import ./buffer { Buffer, Capacity, Counts }
-import ./messages { Envelope, Message, Outgoing, Point, Poll, Release, Reply, Visit }
+import ./messages { Envelope, Outgoing, Point, Poll, Reply, Visit }
 
 pub data Limits {
   capacity: Capacity = 32,     // Queued, held and forwarded packets all share this many places.
   max_pause: Duration = 50ms,  // How long fresh packets may be held back for the end marker.
 } where max_pause > 0s
+
+// The number of a visit that's over, and the visit that the gateway moved on to.
+data Release { ended: Size, next: Visit }
 
 // What one access point keeps for one vehicle.
 pub type Session<T: Owned + Copy> {
@@ -17,6 +20,7 @@ pub type Session<T: Owned + Copy> {
   max_pause: Duration,
   buffer: Buffer<T>,
   visit: Size = 0,   // The number of the vehicle's latest visit here, or 0 before its first.
+  routed: Size = 0,  // The latest visit that a wired message was addressed to.
   marked: Size = 0,  // The latest visit whose end marker has come.
   is_holding: Bool = false,
   // When the session last decided to ask the gateway. During a hold, that's when the hold began.
@@ -78,17 +82,18 @@ fn Session.ask_gateway(edit self, now: MonotonicTime) {
 }
 
 // Takes a message from the gateway or from another access point.
-pub fn Session.receive(edit self, take message: Message<T>) {
-  match take message {
-    :packet(packet) => @buffer.add(packet)
+pub fn Session.receive(edit self, take envelope: Envelope<T>) {
+  require envelope.to.point == @point
 
-    // A point that has restarted ignores the end of a visit that it has forgotten. The vehicle may
-    // have come back since, and two points would then forward the same packets to each other.
-    :release(release) => if (@release?.ended else 0) < release.ended <= @visit {
-      @release = release
+  number = envelope.to.number
+  @routed = max(@routed, number)
+  match take envelope.message {
+    :packet(packet) => @buffer.add(packet)
+    :release(next) => if (@release?.ended else 0) < number < next.number {
+      @release = Release { ended: number, next }
       @owes_marker = true
     }
-    :end_marker(number) => if @marked < number <= @visit {
+    :end_marker => if @marked < number <= @visit {
       @marked = number
       if number == @visit { @is_holding = false }
     }
@@ -104,10 +109,12 @@ pub fn Session.next_outgoing(edit self) -> Outgoing<T>? {
   }
 
   release = try @release
-  to = release.next.point
+  to = release.next
 
-  // If the vehicle is already back, its packets stay here, and only the marker goes.
-  if @has_left() and @buffer.forward() is some(packet) {
+  // Packets only move on to later visits, so they can't go round in a circle. This mustn't go by
+  // `visit`: if the vehicle was back so briefly that the gateway never knew, no release will come
+  // for that visit, and packets that were kept for it would be stranded.
+  if to.number > @routed and @buffer.forward() is some(packet) {
     return :to_point(Envelope { to, message: :packet(packet) })
   }
 
@@ -115,7 +122,7 @@ pub fn Session.next_outgoing(edit self) -> Outgoing<T>? {
   // here. Our marker has to follow those too, so it waits for theirs.
   if @owes_marker and @marked >= release.ended {
     @owes_marker = false
-    return :to_point(Envelope { to, message: :end_marker(release.next.number) })
+    return :to_point(Envelope { to, message: :end_marker })
   }
 
   none

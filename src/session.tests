@@ -1,5 +1,5 @@
 import ./helpers { at }
-import ./messages { Packet }
+import ./messages { Message, Packet }
 
 const here: Point = 1
 const there: Point = 2
@@ -10,11 +10,18 @@ fn poll(number: Size, received: Size) -> Poll {
 
 fn packet(sequence: Size) -> Message<Int> { :packet(Packet { sequence, payload: sequence }) }
 
-fn release(ended: Size) -> Message<Int> {
-  :release(Release { ended, next: Visit { number: ended + 1, point: there } })
+// Gives the session a message about the visit with this number.
+fn Session.hand(edit self, number: Size, take message: Message<T>) {
+  @receive(Envelope { to: Visit { number, point: here }, message })
 }
 
-fn onward(message: Message<Int>) -> Outgoing<Int> { :to_point(Envelope { to: there, message }) }
+fn Session.hand_release(edit self, ended: Size) {
+  @hand(ended, :release(Visit { number: ended + 1, point: there }))
+}
+
+fn onward(number: Size, message: Message<Int>) -> Outgoing<Int> {
+  :to_point(Envelope { to: Visit { number, point: there }, message })
+}
 
 // Returns the number of the packet that answers a poll, or 0 if the reply is empty.
 fn Session.offer(edit self, request: Poll, elapsed: Duration = 0s) -> Int {
@@ -38,8 +45,8 @@ fn joined(number: Size) -> Session<Int> {
 
 fn serving(sequences: [Int]) -> Session<Int> {
   var session = joined(1)
-  session.receive(:end_marker(1))
-  for sequence in sequences { session.receive(packet(sequence)) }
+  session.hand(1, :end_marker)
+  for sequence in sequences { session.hand(1, packet(sequence)) }
   session
 }
 
@@ -53,11 +60,11 @@ test "a packet is offered until it's confirmed" {
 
 test "the new point holds fresh packets back until the end marker" {
   var session = joined(2)
-  session.receive(packet(3))
-  session.receive(packet(1))
+  session.hand(2, packet(3))
+  session.hand(2, packet(1))
   expect session.offer(poll(2, 0), 49ms) == 0 and not session.is_serving()
-  session.receive(packet(2))
-  session.receive(:end_marker(2))
+  session.hand(2, packet(2))
+  session.hand(2, :end_marker)
   for received in 0..3 {
     expect session.offer(poll(2, received), 49ms) == received + 1
   }
@@ -68,20 +75,20 @@ test "the new point holds fresh packets back until the end marker" {
 test "the old point forwards what's undelivered, then an end marker, and answers no more" {
   var session = serving([1, 2, 3])
   _ = session.offer(poll(1, 1))
-  session.receive(release(1))
+  session.hand_release(1)
   expect not session.is_serving() and session.answer(poll(1, 1), at(0s)) is none
-  expect session.drain() == [onward(packet(2)), onward(packet(3)), onward(:end_marker(2))]
+  expect session.drain() == [onward(2, packet(2)), onward(2, packet(3)), onward(2, :end_marker)]
 
-  session.receive(release(1))
+  session.hand_release(1)
   expect session.drain() == []
 }
 
 test "with no end marker the pause ends on time, and what's then too late is counted" {
   var session = joined(2)
-  session.receive(packet(3))
+  session.hand(2, packet(3))
   expect session.offer(poll(2, 0), 50ms) == 3 and session.timeouts == 1
   _ = session.offer(poll(2, 3), 51ms)
-  session.receive(packet(2))
+  session.hand(2, packet(2))
   expect session.offer(poll(2, 3), 52ms) == 0 and session.counts().stale == 1
 }
 
@@ -92,32 +99,33 @@ test "the gateway is asked again until a marker comes" {
     expect session.drain().size == requests
   }
 
-  session.receive(:end_marker(2))
+  session.hand(2, :end_marker)
   _ = session.offer(poll(2, 0), 1s)
   expect session.drain() == [] and session.timeouts == 1
 }
 
 test "a point that's left during its hold sends its marker after the one that it waits for" {
   var session = joined(2)
-  session.receive(release(2))
+  session.hand_release(2)
   expect session.drain() == []
-  session.receive(packet(1))
-  session.receive(:end_marker(2))
-  expect session.drain() == [onward(packet(1)), onward(:end_marker(3))]
+  session.hand(2, packet(1))
+  session.hand(2, :end_marker)
+  expect session.drain() == [onward(3, packet(1)), onward(3, :end_marker)]
 }
 
-test "if the vehicle is back before the release comes, its packets stay" {
+test "once packets come for the vehicle's return, they stay, and only the marker goes" {
   var session = serving([1])
   _ = session.offer(poll(3, 0))
-  session.receive(release(1))
-  expect session.drain() == [:to_gateway(Visit { number: 3, point: here }), onward(:end_marker(2))]
-  session.receive(:end_marker(3))
+  session.hand(3, packet(2))
+  session.hand_release(1)
+  expect session.drain() == [:to_gateway(Visit { number: 3, point: here }), onward(2, :end_marker)]
+  session.hand(3, :end_marker)
   expect session.offer(poll(3, 0)) == 1
 }
 
 test "another visit's marker doesn't end the hold" {
   var session = joined(3)
-  session.receive(:end_marker(each(1, 4)))
+  session.hand(each(1, 4), :end_marker)
   expect not session.is_serving()
 }
 
@@ -127,9 +135,11 @@ test "a poll for another point, or from an earlier visit, gets no answer" {
   expect session.answer(each(overheard, poll(1, 0)), at(0s)) is none
 }
 
-test "a point that has restarted ignores the end of a visit that it has forgotten" {
+test "a point that has restarted still forwards, but doesn't send a packet round again" {
   var session = Session<Int>.new(here)
-  session.receive(packet(1))
-  session.receive(release(1))
+  session.hand(1, packet(1))
+  session.hand_release(1)
+  expect session.drain() == [onward(2, packet(1))]
+  session.hand(3, packet(1))
   expect session.drain() == []
 }

@@ -1,0 +1,235 @@
+// A vehicle, a gateway and three access points, joined by wires whose messages are delivered in
+// whatever order a test chooses.
+import random
+import roaming { Limits, Outgoing, Point, Route, Session, Settings, Vehicle }
+
+type Nearby = Point where it <= 2
+const points: [Point; 3] = [0, 1, 2]
+const max_pause = 50ms
+
+// The sender is none for the gateway.
+data InFlight { from: Point?, outgoing: Outgoing<Int> }
+
+data Network {
+  vehicle: Vehicle = Vehicle.new(points, Settings { margin_db: 0, dwell: 0s, smoothing: 0s }),
+  route: Route<Int> = Route<Int>.new(),
+  limits: Limits,
+  sessions: List<Session<Int>>,
+  wires: List<InFlight> = [],
+  now: MonotonicTime = MonotonicTime.distant_past(),
+  delivered: List<Int> = [],  // A packet's payload is its place in the order of sending.
+  sent: Int = 0,
+}
+
+// The vehicle starts at point 0, which is serving it.
+fn Network.new(capacity: Int) -> Network {
+  limits = Limits { capacity, max_pause }
+  var network = Network { limits, sessions: points.map(point => Session<Int>.new(point, limits)) }
+  network.move_to(0)
+  network.poll()
+  network.empty_wires()
+  network
+}
+
+fn Network.move_to(edit self, point: Point) {
+  for other in points { @vehicle.note_scan(other, none, @now) }
+  if @vehicle.visit() is some(visit) { @vehicle.note_scan(visit.point, -90, @now) }
+  @vehicle.note_scan(point, -50, @now)
+  @vehicle.roam(@now)
+  expect @vehicle.visit()?.point == point
+}
+
+fn Network.send(edit self) {
+  @sent += 1
+  envelope = @route.send(@sent) catch _ { panic("the vehicle joined at the start") }
+  @wires.push(InFlight { from: none, outgoing: :to_point(envelope) })
+}
+
+// Every access point overhears the poll.
+fn Network.poll(edit self, is_reply_lost: Bool = false) {
+  poll = @vehicle.poll() else panic("the vehicle joined at the start")
+  for point in points {
+    if @sessions[point].answer(poll, @now) is some(reply) {
+      expect point == poll.visit.point
+      if not is_reply_lost and @vehicle.receive(reply, -50, @now) is some(packet) {
+        @delivered.push(packet.payload)
+      }
+    }
+
+    @flush(point)
+  }
+}
+
+fn Network.flush(edit self, point: Point) {
+  while @sessions[point].next_outgoing() is some(outgoing) {
+    @wires.push(InFlight { from: point, outgoing })
+  }
+}
+
+fn InFlight.to(self) -> Point? {
+  if @outgoing is :to_point(envelope) { envelope.to.point } else { none }
+}
+
+fn Network.deliver(edit self, at: Int) {
+  match take @wires.remove(at).outgoing {
+    :to_gateway(visit) => if @route.switch(visit) is some(envelope) {
+      @wires.push(InFlight { from: none, outgoing: :to_point(envelope) })
+    }
+    :to_point(envelope) => {
+      point = envelope.to.point
+      @sessions[point].receive(envelope)
+      @flush(point)
+    }
+  }
+}
+
+// Delivers the oldest message on the same wire as the chosen one.
+fn Network.deliver_in_order(edit self, chosen: Int) {
+  wire = (@wires[chosen].from, @wires[chosen].to())
+  @deliver(@wires.find_where(other => (other.from, other.to()) == wire) else chosen)
+}
+
+fn Network.empty_wires(edit self) {
+  while not @wires.is_empty() { @deliver(0) }
+}
+
+// Lets everything in progress finish, and then expects a last packet to get through.
+fn Network.settle(edit self) {
+  for _ in 0..2 {
+    @poll()
+    @empty_wires()
+    @now += max_pause
+  }
+
+  for _ in 0..=@sent { @poll() }
+  @send()
+  @empty_wires()
+  for _ in 0..2 { @poll() }
+  expect @delivered.last() == @sent
+}
+
+type Step = send | poll | lose_reply | move_to(Nearby) | join(Nearby) | deliver(u8) | deliver_all
+
+fn Network.run(edit self, step: Step) {
+  match step {
+    :send => @send()
+    :poll => @poll()
+    :lose_reply => @poll(is_reply_lost: true)
+    :move_to(point) => @move_to(point)
+    :join(point) => {
+      @move_to(point)
+      @poll()
+    }
+    :deliver(pick) => if not @wires.is_empty() { @deliver_in_order(Int(pick) % @wires.size) }
+    :deliver_all => @empty_wires()
+  }
+}
+
+test "packets that were waiting, on the wire and fresh all arrive in order" {
+  var network = Network.new(8)
+  for step in [Step.send, :send, :deliver_all, :lose_reply, :send, :join(1), :deliver(1), :send] {
+    network.run(step)
+  }
+
+  network.run(:deliver(2))
+  expect network.sessions[1].waiting() == 1
+  network.poll()
+  expect network.delivered == []
+
+  network.empty_wires()
+  for _ in 0..4 { network.poll() }
+  expect network.delivered == [1, 2, 3, 4] and network.sessions[0].counts().forwarded == 3
+}
+
+// The request for the third visit is overtaken by the fourth's, so point 0 is released only once.
+test "packets aren't stranded at a point whose second visit the gateway never saw" {
+  var network = Network.new(8)
+  for step in [Step.send, :deliver_all, :join(1), :deliver(0), :join(0), :join(2), :deliver(2)] {
+    network.run(step)
+  }
+
+  network.settle()
+  expect network.delivered == [1, 2]
+}
+
+type Tight = Int where 1 <= it <= 4
+
+fn check_sound_wires(capacity: Int, steps: [Step]) {
+  var network = Network.new(capacity)
+  for step in steps {
+    network.run(step)
+    expect network.sessions.count(session => session.is_serving()) <= 1
+  }
+
+  network.settle()
+  overflowed = network.sessions.sum(session => session.counts().overflowed)
+  if capacity >= network.sent { expect overflowed == 0 }
+  expect network.delivered.is_sorted() and Set.of(network.delivered).size == network.delivered.size
+  expect network.delivered.size + overflowed == network.sent
+  expect network.vehicle.missed == overflowed
+  expect network.sessions.sum(session => session.counts().delivered) == network.delivered.size
+  expect network.sessions.all(session => session.waiting() == 0)
+}
+
+test "on sound wires one point serves, and only a counted overflow loses a packet" (
+  capacity: Tight?,
+  steps: List<Step>,
+) {
+  check_sound_wires(capacity else steps.size + 1, steps)
+}
+
+type Fault = normal(Step) | lose(u8) | repeat(u8) | overtake(u8) | restart(Nearby) | wait(u8)
+
+fn check_faulty_wires(capacity: Int, faults: [Fault]) {
+  var network = Network.new(capacity)
+  for fault in faults {
+    in_flight = network.wires.size
+    match fault {
+      :normal(step) => network.run(step)
+      :lose(pick) => if in_flight > 0 { _ = network.wires.remove(Int(pick) % in_flight) }
+      :repeat(pick) => if in_flight > 0 { network.wires.push(network.wires[Int(pick) % in_flight]) }
+      :overtake(pick) => if in_flight > 0 { network.deliver(Int(pick) % in_flight) }
+      :restart(point) => network.sessions[point] = Session<Int>.new(point, network.limits)
+      :wait(ms) => network.now += 1ms * Int(ms)
+    }
+
+    expect network.sessions.all(session => session.waiting() <= capacity)
+  }
+
+  network.settle()
+  expect network.delivered.is_sorted() and Set.of(network.delivered).size == network.delivered.size
+  expect network.delivered.size + network.vehicle.missed == network.sent
+}
+
+test "whatever the wires and points do, order is kept, losses are counted and service returns" (
+  capacity: Tight,
+  faults: List<Fault>,
+) {
+  check_faulty_wires(capacity, faults)
+}
+
+fn random_step(edit rng: random.Rng) -> Step {
+  match rng.below(12) {
+    0..=2 => :send
+    3 | 4 => :poll
+    5 => if rng.chance(0.7) { :lose_reply } else { :move_to(u16(rng.below(3))) }
+    6 => :join(u16(rng.below(3)))
+    else => if rng.chance(0.03) { :deliver_all } else { :deliver(u8(rng.below(256))) }
+  }
+}
+
+// Generated lists are mostly short, and it takes many steps to pile one handover on another.
+test "the same holds over long runs" (seed: u32, capacity: Tight?) {
+  var rng = random.new(seed), steps = List<Step>(), faults = List<Fault>()
+  for _ in 0..150 {
+    step = random_step(edit rng)
+    steps.push(step)
+    faults.push(:normal(step))
+    pick = u8(rng.below(256))
+    mishaps = [Fault.lose(pick), :repeat(pick), :overtake(pick), :restart(pick % 3), :wait(pick)]
+    if rng.chance(0.2) { faults.push(mishaps[rng.below(mishaps.size)]) }
+  }
+
+  check_sound_wires(capacity else 151, steps)
+  check_faulty_wires(capacity else 151, faults)
+}
