@@ -34,6 +34,8 @@ spec fn is_in_order<T: Owned + Copy>(packets: [Packet<T>], confirmed: Int) -> Bo
 
 // All of the buffer's memory is set aside here.
 pub fn Buffer.new(capacity: Capacity) -> Buffer<T> {
+  claim result.capacity == capacity and result.packets.size == 0 and result.counts == Counts {}
+
   var packets = Deque<Packet<T>>()
   packets.reserve(capacity)
   Buffer { capacity, packets }
@@ -41,6 +43,22 @@ pub fn Buffer.new(capacity: Capacity) -> Buffer<T> {
 
 // Keeps a packet, or counts why not. One that has been kept is never pushed out by another.
 pub fn Buffer.add(edit self, take packet: Packet<T>) {
+  spec before = (old @packets).items()
+  spec is_new = old packet.sequence > old @confirmed
+    and every kept in before { kept.sequence != old packet.sequence }
+
+  claim @counts.arrived == old @counts.arrived + 1
+  claim @capacity == old @capacity and @confirmed == old @confirmed
+  claim @counts.overflowed
+    == old @counts.overflowed + if is_new and before.size == @capacity { 1 } else { 0 }
+  claim if is_new and before.size < @capacity {
+    any at in 0..=before.size {
+      identical(@packets.items(), before[..at] + [old packet] + before[at..])
+    }
+  } else {
+    identical(@packets.items(), before)
+  }
+
   // A packet usually belongs at the back, so the search starts there.
   var at = @packets.size
   while at > 0 and @packets[at - 1].sequence > packet.sequence { at -= 1 }
@@ -63,6 +81,13 @@ pub fn Buffer.add(edit self, take packet: Packet<T>) {
 
 // Lets go of every packet up to the last one that the vehicle has received.
 pub fn Buffer.confirm(edit self, received: Size) {
+  spec before = (old @packets).items()
+
+  claim @confirmed == max(old @confirmed, received)
+  claim @packets.size <= before.size
+  claim identical(@packets.items(), before[before.size - @packets.size..])
+  claim every i in 0..before.size - @packets.size { before[i].sequence <= received }
+
   while @packets.size > 0 and @packets[0].sequence <= received {
     invariant is_in_order(@packets.items(), @confirmed)
 
@@ -75,6 +100,12 @@ pub fn Buffer.confirm(edit self, received: Size) {
 
 // Takes out the oldest packet, to be sent on to another access point.
 pub fn Buffer.forward(edit self) -> Packet<T>? {
+  claim (result is none) == (old @packets.size == 0)
+  claim if result is some(oldest) {
+    identical([oldest] + @packets.items(), (old @packets).items())
+      and @counts == Counts { ..old @counts, forwarded: @counts.forwarded }
+  }
+
   packet = try @packets.pop_front()
   @counts.forwarded += 1
   packet

@@ -31,8 +31,13 @@ pub type Session<T: Owned + Copy> {
   // How many pauses were ended by `max_pause`, and not by an end marker.
   pub readonly timeouts: Size = 0,
 }
+  claim @marked <= @visit
+  claim if @release is some(release) { release.ended < release.next.number }
+  claim if @is_holding { @marked < @visit }
 
 pub fn Session.new(point: Point, limits: Limits = Limits {}) -> Session<T> {
+  claim result.buffer.capacity == limits.capacity and result.max_pause == limits.max_pause
+
   Session { point, max_pause: limits.max_pause, buffer: Buffer<T>.new(limits.capacity) }
 }
 
@@ -54,6 +59,38 @@ fn Session.accepts(self, visit: Visit) -> Bool {
 // Answers a poll, or returns none if this point should keep quiet. The same packet is offered until
 // a poll confirms it.
 pub fn Session.answer(edit self, poll: Poll, now: MonotonicTime) -> Reply<T>? {
+  spec is_new_visit = poll.visit.number > old @visit
+
+  // Only the point that was polled answers, and not once it has been told that the visit is over.
+  claim (result is not none)
+    == (poll.visit.point == @point
+      and poll.visit.number >= max(old @visit, 1)
+      and not (@release is some(release) and release.next.number > poll.visit.number))
+
+  // A pause is timed from the visit's first poll, and lasts no longer than its limit. Nothing but
+  // that limit or the end marker cuts it short.
+  claim if result is not none {
+    @is_holding == (is_new_visit or (old @is_holding and now - old @asked_at < @max_pause))
+  }
+
+  claim if result is not none and @is_holding {
+    @asked_at == if is_new_visit { now } else { old @asked_at }
+  }
+
+  // Outside a pause, the vehicle is offered the oldest packet that it hasn't had.
+  claim if result is some(reply) {
+    reply.visit == poll.visit
+      and if @is_holding or @buffer.packets.size == 0 {
+        reply.packet is none
+      } else {
+        reply.packet is some(packet)
+          and identical(packet, @buffer.packets.items()[0])
+          and packet.sequence > poll.received
+      }
+  }
+
+  claim if result is none { identical(self, old self) }
+
   if not @accepts(poll.visit) { return none }
 
   if poll.visit.number > @visit {
@@ -85,6 +122,14 @@ fn Session.ask_gateway(edit self, now: MonotonicTime) {
 pub fn Session.receive(edit self, take envelope: Envelope<T>) {
   require envelope.to.point == @point
 
+  // Only this visit's end marker ends a pause, and no message starts or lengthens one.
+  claim @is_holding
+    == (old @is_holding
+      and not (old envelope.message is :end_marker and old envelope.to.number == @visit))
+  claim @asked_at == old @asked_at
+  claim @buffer.counts.arrived
+    == old @buffer.counts.arrived + if old envelope.message is :packet(_) { 1 } else { 0 }
+
   number = envelope.to.number
   @routed = max(@routed, number)
   match take envelope.message {
@@ -103,6 +148,24 @@ pub fn Session.receive(edit self, take envelope: Envelope<T>) {
 // Returns the next thing to send over the wired network. After each `answer` or `receive`, call
 // this until it returns none.
 pub fn Session.next_outgoing(edit self) -> Outgoing<T>? {
+  spec before = (old @buffer.packets).items()
+
+  // A packet leaves the buffer only by being forwarded, oldest first.
+  claim if result is some(:to_point(envelope)) and envelope.message is :packet(packet) {
+    identical([packet] + @buffer.packets.items(), before)
+  } else {
+    identical(@buffer.packets.items(), before)
+  }
+
+  // By the time that it sends an end marker, the point has stopped serving and has nothing left to
+  // forward, unless the vehicle has come back since.
+  claim if result is some(:to_point(envelope)) and envelope.message is :end_marker {
+    (not @is_serving() or @visit >= envelope.to.number)
+      and (before.size == 0 or @routed >= envelope.to.number)
+  }
+
+  claim @is_holding == old @is_holding and @asked_at == old @asked_at
+
   if @owes_request {
     @owes_request = false
     return :to_gateway(Visit { number: @visit, point: @point })
