@@ -21,12 +21,49 @@ pub type Signals {
   pub readonly serving: Track? = none,
   pub readonly neighbors: List<Track> = [],
 }
+  // A lead is only being timed while it's really there.
+  claim every track in @neighbors {
+    if track.ahead_since is not none { @beats_margin(track) }
+  }
+
+pub spec fn Signals.beats_margin(self, track: Track) -> Bool {
+  @serving is some(serving)
+    and track.level > serving.level
+    and track.level >= serving.level + @settings.margin_db * 1_000_000
+}
+
+// A reading can start a lead or carry one on, but can't backdate it.
+spec fn is_lead_genuine(track: Track, before: [Track], now: MonotonicTime) -> Bool {
+  track.ahead_since is none
+    or (track.ahead_since == now and track.heard_at == now)
+    or any earlier in before {
+      earlier.point == track.point
+        and earlier.ahead_since == track.ahead_since
+        and (track.heard_at == earlier.heard_at or track.heard_at == now)
+    }
+}
+
+// Whether a lead that's being timed for this point began and was last seen within a span of time.
+pub spec fn Signals.lead_is_within(
+  self,
+  point: Point,
+  start: MonotonicTime,
+  span: Duration,
+) -> Bool {
+  every track in @neighbors {
+    if track.point == point and track.ahead_since is some(since) {
+      since >= start and track.heard_at - start < span
+    }
+  }
+}
 
 pub fn Signals.new(settings: Settings) -> Signals { Signals { settings } }
 
 // Moves a level toward a reading. A reading counts for the time since the one before, so the link
 // that's heard on every poll and a neighbor that's seldom scanned follow a change equally fast.
 fn smoothed(level: Level, reading: Dbm, gap: Duration, smoothing: Smoothing) -> Level {
+  claim min(level, reading * one_db) <= result <= max(level, reading * one_db)
+
   target = Int(reading) * one_db
   if gap >= smoothing { return target }
   if gap <= 0s { return level }
@@ -39,6 +76,9 @@ fn is_ahead(level: Level, serving: Level, margin_db: u8) -> Bool {
 }
 
 pub fn Signals.hear(edit self, point: Point, reading: Dbm, now: MonotonicTime) {
+  claim @settings == old @settings and @serving?.point == old @serving?.point
+  claim every track in @neighbors { is_lead_genuine(track, old @neighbors, now) }
+
   if edit @serving is some(serving) and serving.point == point {
     serving.level = smoothed(serving.level, reading, now - serving.heard_at, @settings.smoothing)
     serving.heard_at = now

@@ -29,6 +29,8 @@ pub type Vehicle {
   pub readonly missed: Size = 0,
 }
   claim @missed <= @received
+  claim every pub method except [receive] { @received == old @received and @missed == old @missed }
+  claim every pub method except [roam] { @visit() == (old self).visit() }
 
 // `points` lists the access points to scan for.
 pub fn Vehicle.new(points: [Point], settings: Settings = Settings {}) -> Vehicle {
@@ -57,6 +59,20 @@ pub fn Vehicle.receive<T: Owned + Copy>(
   reading: Dbm,
   now: MonotonicTime,
 ) -> Packet<T>? {
+  // A packet is taken exactly when it comes from the current visit and is later than all before it.
+  claim (result is not none)
+    == (old reply.visit == @visit()
+      and old reply.packet is some(offered)
+      and offered.sequence > old @received)
+
+  claim if result is some(taken) {
+    identical(result, old reply.packet)
+      and @received == taken.sequence
+      and @received - @missed == old @received - old @missed + 1
+  } else {
+    @received == old @received and @missed == old @missed
+  }
+
   if reply.visit != @visit() { return none }
   @silence = none
   @is_idle = not reply.has_more
@@ -117,6 +133,21 @@ pub fn Vehicle.note_scan(edit self, point: Point, reading: Dbm?, now: MonotonicT
 
 // Moves to another access point if it's time to. Later polls go to that one.
 pub fn Vehicle.roam(edit self, now: MonotonicTime) -> ignorable Handover? {
+  claim if result is some(handover) {
+    @visit()?.point == handover.to and @visit_number == old @visit_number + 1
+  } else {
+    identical(self, old self)
+  }
+
+  claim if result is some(handover) and (old self).has_working_link() {
+    any track in old @signals.neighbors {
+      track.point == handover.to
+        and (old @signals).beats_margin(track)
+        and track.ahead_since is some(since)
+        and track.heard_at - since >= @signals.settings.dwell
+    }
+  }
+
   from = @signals.serving?.point
   reason: Reason = if from is none {
     :first_link
@@ -140,4 +171,17 @@ fn Vehicle.fallback(self, now: MonotonicTime) -> Track? {
   var max_age: Duration = @signals.settings.forget_after
   if @silence is some(run) { max_age = min(max_age, now - run.first) }
   @signals.strongest(max_age, now)
+}
+
+// These are for the law in proved.stet.
+
+// Whether a point's smoothed signal is better than the serving point's by the margin.
+pub spec fn Vehicle.hears_better(self, point: Point) -> Bool {
+  any track in @signals.neighbors { track.point == point and @signals.beats_margin(track) }
+}
+
+pub spec fn Vehicle.dwell(self) -> Duration { @signals.settings.dwell }
+
+pub spec fn Vehicle.lead_is_recent(self, point: Point, start: MonotonicTime) -> Bool {
+  @signals.lead_is_within(point, start, @dwell())
 }
