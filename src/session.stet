@@ -31,6 +31,9 @@ pub type Session<T: Owned + Copy> {
   // How many pauses were ended by `max_pause`, and not by an end marker.
   pub readonly timeouts: Size = 0,
 }
+  claim every pub method {
+    @max_pause == old @max_pause and @buffer.capacity == old @buffer.capacity
+  }
   claim @marked <= @visit
   claim if @release is some(release) { release.ended < release.next.number }
   claim if @is_holding { @marked < @visit }

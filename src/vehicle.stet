@@ -29,11 +29,14 @@ pub type Vehicle {
   pub readonly missed: Size = 0,
 }
   claim @missed <= @received
+  claim every pub method { @signals.settings == old @signals.settings }
   claim every pub method except [receive] { @received == old @received and @missed == old @missed }
   claim every pub method except [roam] { @visit() == (old self).visit() }
 
 // `points` lists the access points to scan for.
 pub fn Vehicle.new(points: [Point], settings: Settings = Settings {}) -> Vehicle {
+  claim result.signals.settings == settings and result.received == 0
+
   Vehicle { signals: Signals.new(settings), scanner: Scanner.new(points) }
 }
 
