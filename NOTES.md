@@ -12,3 +12,14 @@
 4. An access point never keeps more of a vehicle's packets than its buffer allows.
 5. A handover never holds packets back for longer than the set pause, even if the old point is dead.
 6. A working link is left only for one that has stayed better by the set margin.
+
+## Other rules
+- A moment is idle if the last reply said that nothing more was waiting, or the last poll went unanswered. So a vehicle whose link is always busy and never drops a poll doesn't scan.
+- There's a poll between any two scans, except before the vehicle has its first point.
+- Scans alternate between a sweep of all points and a shortlist: the strongest neighbor, and the three that most often follow the current point.
+- Each vehicle learns for itself, from handovers whose new point answered, and recent ones count for more. Learning only steers scans, and never lowers the margin.
+- A vehicle with no point yet joins the strongest that it has heard, without waiting to hear the rest.
+- After a lost link, the vehicle joins the strongest point heard since the silence began. If there's none, it goes on polling the old one.
+- A lead starts again after a dip below the margin, a scan that hears nothing, a gap of over `forget_after`, or a handover. A tie is never a lead.
+- A full buffer drops the packet that arrives, whether it's fresh or forwarded.
+- A new point that gets no end marker asks the gateway again every `max_pause`, for as long as it's polled.

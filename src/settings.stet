@@ -14,7 +14,8 @@ pub data Settings {
   dwell: Wait = 500ms,
   // Roughly how far back the smoothed signal looks. With 0s, readings are used as they come.
   smoothing: Smoothing = 200ms,
-  // A neighbor that goes unheard for longer than this is forgotten, along with its lead.
+  // A neighbor that goes unheard for longer than this is forgotten, along with its lead. A
+  // shortlisted point gets at least one scan in eight, so keep this above 8 * `scan_interval`.
   forget_after: Wait = 500ms,
   // A link stops counting as working once every poll for this long has gone unanswered.
   lost_after: Wait = 60ms,
