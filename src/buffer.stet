@@ -84,6 +84,7 @@ pub fn Buffer.confirm(edit self, received: Size) {
   spec before = (old @packets).items()
 
   claim @confirmed == max(old @confirmed, received)
+  claim @counts == Counts { ..old @counts, delivered: @counts.delivered, stale: @counts.stale }
   claim @packets.size <= before.size
   claim identical(@packets.items(), before[before.size - @packets.size..])
   claim every i in 0..before.size - @packets.size { before[i].sequence <= received }

@@ -32,7 +32,13 @@ pub type Session<T: Owned + Copy> {
   pub readonly timeouts: Size = 0,
 }
   claim every pub method {
-    @max_pause == old @max_pause and @buffer.capacity == old @buffer.capacity
+    @point == old @point
+      and @max_pause == old @max_pause
+      and @buffer.capacity == old @buffer.capacity
+  }
+  claim every pub method except [answer] { @buffer.confirmed == old @buffer.confirmed }
+  claim every pub method except [next_outgoing] {
+    @buffer.counts.forwarded == old @buffer.counts.forwarded
   }
   claim @marked <= @visit
   claim if @release is some(release) { release.ended < release.next.number }
@@ -90,6 +96,10 @@ pub fn Session.answer(edit self, poll: Poll, now: MonotonicTime) -> Reply<T>? {
           and identical(packet, @buffer.packets.items()[0])
           and packet.sequence > poll.received
       }
+  }
+
+  claim if result is not none {
+    @buffer.confirmed == max(old @buffer.confirmed, poll.received)
   }
 
   claim if result is none { identical(self, old self) }
