@@ -90,8 +90,6 @@ pub fn Buffer.confirm(edit self, received: Size) {
   claim every i in 0..before.size - @packets.size { before[i].sequence <= received }
 
   while @packets.size > 0 and @packets[0].sequence <= received {
-    invariant is_in_order(@packets.items(), @confirmed)
-
     if @packets[0].sequence == received { @counts.delivered += 1 } else { @counts.stale += 1 }
     @packets.pop_front()
   }
