@@ -1,0 +1,24 @@
+// The defaults that README.md lists.
+import roaming { Envelope, Limits, Packet, Session, Settings, Visit }
+
+test "the defaults are the documented ones" {
+  expect Limits {} == Limits { capacity: 32, max_pause: 50ms }
+  expect Settings {} == Settings {
+    margin_db: 6,
+    dwell: 500ms,
+    smoothing: 200ms,
+    forget_after: 500ms,
+    lost_after: 60ms,
+    scan_interval: 20ms,
+  }
+}
+
+test "a session that's given no limits has room for 32 packets" {
+  var session = Session<Int>.new(0)
+  for sequence in 1..=40 {
+    packet = Packet { sequence, payload: 0 }
+    session.receive(Envelope { to: Visit { number: 1, point: 0 }, message: :packet(packet) })
+  }
+
+  expect session.waiting() == 32 and session.counts().overflowed == 8
+}
