@@ -127,6 +127,26 @@ test "the point that usually comes next is scanned before it's in range" {
   expect vehicle.scans(6, 1m) == [5, 0, 5, 2, 5, 3]
 }
 
+// A vehicle that's back at point 0, having left it for each of these in turn.
+fn back_from(trips: [Point]) -> Vehicle {
+  var vehicle = joined()
+  _ = vehicle.receive(reply(1, 0, 1), -70, at(0s))
+  for i, point in trips {
+    vehicle.move_to(point, 2s * i)
+    vehicle.move_to(0, 2s * i + 1s)
+  }
+
+  vehicle
+}
+
+// The sweep covers only points 0 to 5, so a scan of any other came from the shortlist.
+test "the shortlist has the strongest neighbor and the three likeliest followers" {
+  var vehicle = back_from([13, 10, 10, 10, 10, 11, 11, 12])
+  vehicle.note_scan(20, -65, at(1m))
+  vehicle.note_scan(21, -80, at(1m))
+  expect vehicle.scans(16, 1m) == [20, 1, 10, 2, 11, 3, 12, 4, 20, 5, 10, 1, 11, 2, 12, 3]
+}
+
 test "a point that never answered isn't learned" {
   var vehicle = joined()
   vehicle.move_to(1, 1s)
