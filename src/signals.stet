@@ -26,10 +26,84 @@ pub type Signals {
     if track.ahead_since is not none { @beats_margin(track) }
   }
 
+  // A point has one track at most, so it can't be compared with an old reading of itself.
+  claim every i, track in @neighbors {
+    track.point != @serving?.point and every j in 0..i { @neighbors[j].point != track.point }
+  }
+
 pub spec fn Signals.beats_margin(self, track: Track) -> Bool {
   @serving is some(serving)
     and track.level > serving.level
     and track.level >= serving.level + @settings.margin_db * 1_000_000
+}
+
+// Whether a level has gone the share `gap / smoothing` of the way to a reading, and no more than
+// all of it. Rounding may leave it one unit short.
+spec fn is_smoothed(
+  after: Int,
+  before: Int,
+  reading: Int,
+  gap: Duration,
+  smoothing: Duration,
+) -> Bool {
+  target = reading * 1_000_000
+  if gap >= smoothing { return after == target }
+  if gap <= 0s { return after == before }
+  moved = if target >= before { after - before } else { before - after }
+  distance = max(target - before, before - target)
+  moved * smoothing.micros() <= distance * gap.micros() < (moved + 1) * smoothing.micros()
+}
+
+// Whether `after` is what a reading makes of a track.
+spec fn Signals.follows(
+  self,
+  after: Track,
+  before: Track,
+  reading: Dbm,
+  now: MonotonicTime,
+) -> Bool {
+  after.point == before.point
+    and after.heard_at == now
+    and is_smoothed(after.level, before.level, reading, now - before.heard_at, @settings.smoothing)
+}
+
+// Whether these signals are `before` with one more reading of the serving point.
+pub spec fn Signals.has_heard_serving(
+  self,
+  before: Signals,
+  reading: Dbm,
+  now: MonotonicTime,
+) -> Bool {
+  @serving is some(is_now)
+    and before.serving is some(was)
+    and @follows(is_now, was, reading, now)
+    and @neighbors.size == before.neighbors.size
+    and every i, track in @neighbors {
+      track == Track {
+        ..before.neighbors[i],
+        ahead_since: if @beats_margin(track) { before.neighbors[i].ahead_since } else { none },
+      }
+    }
+}
+
+// Whether these signals are `before` with one more reading of a neighbor. A track that has gone
+// unheard for too long is forgotten, and a point with no track starts at its reading.
+pub spec fn Signals.has_heard_neighbor(
+  self,
+  before: Signals,
+  point: Point,
+  reading: Dbm,
+  now: MonotonicTime,
+) -> Bool {
+  recent = before.neighbors.filter(track => now - track.heard_at <= @settings.forget_after)
+  first = Track { point, level: reading * 1_000_000, heard_at: now }
+  was = recent.first_where(track => track.point == point) else first
+  heard = @neighbors.first_where(track => track.point == point) else return false
+  @serving == before.serving
+    and @follows(heard, was, reading, now)
+    and heard.ahead_since == if @beats_margin(heard) { was.ahead_since else now } else { none }
+    and (every track in @neighbors { track.point == point or recent.has(track) })
+    and every track in recent { track.point == point or @neighbors.has(track) }
 }
 
 // A reading can start a lead or carry one on, but can't backdate it.
@@ -63,6 +137,7 @@ pub fn Signals.new(settings: Settings) -> Signals { Signals { settings } }
 // that's heard on every poll and a neighbor that's seldom scanned follow a change equally fast.
 fn smoothed(level: Level, reading: Dbm, gap: Duration, smoothing: Smoothing) -> Level {
   claim min(level, reading * one_db) <= result <= max(level, reading * one_db)
+  claim is_smoothed(result, level, reading, gap, smoothing)
 
   target = Int(reading) * one_db
   if gap >= smoothing { return target }
@@ -78,6 +153,11 @@ fn is_ahead(level: Level, serving: Level, margin_db: u8) -> Bool {
 pub fn Signals.hear(edit self, point: Point, reading: Dbm, now: MonotonicTime) {
   claim @settings == old @settings and @serving?.point == old @serving?.point
   claim every track in @neighbors { is_lead_genuine(track, old @neighbors, now) }
+  claim if point == @serving?.point {
+    @has_heard_serving(old self, reading, now)
+  } else {
+    @has_heard_neighbor(old self, point, reading, now)
+  }
 
   if edit @serving is some(serving) and serving.point == point {
     serving.level = smoothed(serving.level, reading, now - serving.heard_at, @settings.smoothing)
@@ -110,6 +190,8 @@ pub fn Signals.forget(edit self, point: Point) { @neighbors.retain(track => trac
 
 // Makes a neighbor the serving point. Every lead was over the old one, so they all start again.
 pub fn Signals.serve_from(edit self, next: Track) {
+  proved require next.point != @serving?.point
+
   @forget(next.point)
   if @serving is some(left) { @neighbors.push(left) }
   @serving = Track { ..next, ahead_since: none }

@@ -36,6 +36,34 @@ test "a steady signal is reached, however often it's read" {
   expect (level + 50 * one_db).abs() < one_db / 10
 }
 
+test "the serving point's readings are smoothed" {
+  var signals = served(Settings {})
+  signals.hear(0, -90, at(50ms))
+  expect signals.serving?.level == -75 * one_db
+  signals.hear(0, -55, at(150ms))
+  expect signals.serving?.level == -65 * one_db
+}
+
+test "a neighbor's first reading is taken as it is, and later ones are smoothed" {
+  var signals = served(Settings {})
+  signals.hear(1, -80, at(0s))
+  expect signals.neighbors[0].level == -80 * one_db
+  signals.hear(1, -60, at(50ms))
+  expect signals.neighbors[0].level == -75 * one_db
+  signals.hear(1, -85, at(150ms))
+  expect signals.neighbors[0].level == -80 * one_db
+}
+
+// With no dwell, only the smoothing stands between one odd reading and a handover.
+test "one short fade or glint makes no challenger" {
+  var signals = served(Settings { dwell: 0s })
+  (serving, neighbor) = each((Dbm(-90), Dbm(-70)), (Dbm(-70), Dbm(-50)))
+  signals.hear(1, -70, at(0s))
+  signals.hear(0, serving, at(20ms))
+  signals.hear(1, neighbor, at(20ms))
+  expect signals.challenger(at(20ms)) is none
+}
+
 test "a point has to lead by the whole margin for the whole dwell" {
   expect first_challenge(unsmoothed, [-64; 20]) == 500ms
   expect first_challenge(unsmoothed, [-65; 20]) is none
