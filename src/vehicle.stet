@@ -32,6 +32,7 @@ pub type Vehicle {
   claim every pub method { @signals.settings == old @signals.settings }
   claim every pub method except [receive] { @received == old @received and @missed == old @missed }
   claim every pub method except [roam] { @visit() == (old self).visit() }
+  claim every pub method except [receive, note_scan, roam] { @signals == old @signals }
 
 // `points` lists the access points to scan for.
 pub fn Vehicle.new(points: [Point], settings: Settings = Settings {}) -> Vehicle {
@@ -74,6 +75,13 @@ pub fn Vehicle.receive<T: Owned + Copy>(
       and @received - @missed == old @received - old @missed + 1
   } else {
     @received == old @received and @missed == old @missed
+  }
+
+  // Every reply of the current visit is a reading, however weak. Any other reply changes nothing.
+  claim if old reply.visit == @visit() {
+    @signals.has_heard_serving(old @signals, reading, now)
+  } else {
+    identical(self, old self)
   }
 
   if reply.visit != @visit() { return none }
@@ -131,6 +139,17 @@ fn Vehicle.may_scan(self, now: MonotonicTime) -> Bool {
 // Takes what a scan heard of a point, which is none if it didn't answer. A beacon that was
 // overheard can be given here too.
 pub fn Vehicle.note_scan(edit self, point: Point, reading: Dbm?, now: MonotonicTime) {
+  claim if reading is some(dbm) {
+    if point == @visit()?.point {
+      @signals.has_heard_serving(old @signals, dbm, now)
+    } else {
+      @signals.has_heard_neighbor(old @signals, point, dbm, now)
+    }
+  } else {
+    @signals.serving == old @signals.serving
+      and @signals.neighbors == (old @signals.neighbors).filter(track => track.point != point)
+  }
+
   if reading is some(dbm) { @signals.hear(point, dbm, now) } else { @signals.forget(point) }
 }
 

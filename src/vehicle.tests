@@ -38,6 +38,25 @@ test "after a handover, only the new point is polled and listened to" {
   expect vehicle.receive(reply(2, 1, 1), -60, at(500ms)) is not none
 }
 
+test "a link that fades is left for a better one, however weak its replies get" {
+  strength = each(Dbm(-75), -76, -100, -128)
+  var vehicle = joined()
+  for elapsed in [0s, 500ms] {
+    _ = vehicle.receive(reply(1, 0, 1), strength, at(elapsed))
+    vehicle.note_scan(1, -69, at(elapsed))
+  }
+
+  expect vehicle.roam(at(500ms)) == Handover { from: 0, to: 1, reason: :better_signal }
+}
+
+test "a late reply from an earlier visit is no reading of either point" {
+  var vehicle = joined()
+  vehicle.move_to(1, 0s)
+  before = vehicle.signals
+  _ = vehicle.receive(reply(1, 0, 1), -20, at(100ms))
+  expect vehicle.signals == before
+}
+
 test "a lost link is left at once, even for a weaker point" {
   var vehicle = joined()
   vehicle.note_no_reply(at(10ms))
