@@ -1,6 +1,6 @@
-// A law about a run of calls. This file is only here for its proof.
-import ./src/messages { Point, Reply }
-import ./src/settings { Dbm }
+// Laws about runs of calls. This file is only here for its proofs.
+import ./src/messages { Point, Reply, Visit }
+import ./src/settings { Dbm, Settings }
 import ./src/vehicle { Vehicle }
 
 pub type Call = receive(Reply<Int>, Dbm) | note_no_reply | next_scan | note_scan(Point, Dbm?) | roam
@@ -34,4 +34,45 @@ pub fn leaves_working_link(
   }
 
   false
+}
+
+// Says when a link is working, from what the caller has seen alone. It works from the handover on,
+// except while the polls since the last reply of this visit have gone unanswered for `lost_after`.
+pub fn link_follows_polls(
+  points: [Point],
+  settings: Settings,
+  calls: [(Call, MonotonicTime)],
+) -> Bool {
+  claim result
+
+  var vehicle = Vehicle.new(points, settings)
+  var visit: Visit? = none, unanswered = List<MonotonicTime>()
+  for (call, now) in calls {
+    invariant vehicle.lost_after() == settings.lost_after and vehicle.visit() == visit
+    invariant vehicle.is_silent_at(unanswered)
+
+    match call {
+      :receive(reply, reading) => {
+        _ = vehicle.receive(reply, reading, now)
+        if reply.visit == visit { unanswered.clear() }
+      }
+      :note_no_reply => {
+        vehicle.note_no_reply(now)
+        unanswered.push(now)
+      }
+      :next_scan => _ = vehicle.next_scan(now)
+      :note_scan(scanned, reading) => vehicle.note_scan(scanned, reading, now)
+      :roam => if vehicle.roam(now) is some(handover) {
+        visit = Visit { number: (visit?.number else 0) + 1, point: handover.to }
+        unanswered.clear()
+      }
+    }
+
+    is_lost = unanswered.first() is some(first)
+      and unanswered.last() is some(last)
+      and last - first >= settings.lost_after
+    if vehicle.has_working_link() != (visit is not none and not is_lost) { return false }
+  }
+
+  true
 }

@@ -33,6 +33,7 @@ pub type Vehicle {
   claim every pub method except [receive] { @received == old @received and @missed == old @missed }
   claim every pub method except [roam] { @visit() == (old self).visit() }
   claim every pub method except [receive, note_scan, roam] { @signals == old @signals }
+  claim every pub method except [receive, note_no_reply, roam] { @silence == old @silence }
 
 // `points` lists the access points to scan for.
 pub fn Vehicle.new(points: [Point], settings: Settings = Settings {}) -> Vehicle {
@@ -77,9 +78,10 @@ pub fn Vehicle.receive<T: Owned + Copy>(
     @received == old @received and @missed == old @missed
   }
 
-  // Every reply of the current visit is a reading, however weak. Any other reply changes nothing.
+  // Every reply of the current visit ends a silence and is a reading, even if it's weak or has no
+  // packet. Any other reply changes nothing.
   claim if old reply.visit == @visit() {
-    @signals.has_heard_serving(old @signals, reading, now)
+    @silence is none and @signals.has_heard_serving(old @signals, reading, now)
   } else {
     identical(self, old self)
   }
@@ -195,7 +197,7 @@ fn Vehicle.fallback(self, now: MonotonicTime) -> Track? {
   @signals.strongest(max_age, now)
 }
 
-// These are for the law in proved.stet.
+// These are for the laws in proved.stet.
 
 // Whether a point's smoothed signal is better than the serving point's by the margin.
 pub spec fn Vehicle.hears_better(self, point: Point) -> Bool {
@@ -206,4 +208,11 @@ pub spec fn Vehicle.dwell(self) -> Duration { @signals.settings.dwell }
 
 pub spec fn Vehicle.lead_is_recent(self, point: Point, start: MonotonicTime) -> Bool {
   @signals.lead_is_within(point, start, @dwell())
+}
+
+pub spec fn Vehicle.lost_after(self) -> Duration { @signals.settings.lost_after }
+
+// Whether the vehicle's silence is the one made of polls that went unanswered at these times.
+pub spec fn Vehicle.is_silent_at(self, times: [MonotonicTime]) -> Bool {
+  @silence?.first == times.first() and @silence?.last == times.last()
 }

@@ -79,6 +79,27 @@ test "a lost link isn't left for a point that was last heard before the silence"
   expect vehicle.has_working_link()
 }
 
+test "an idle link that drops a poll now and then still works, and keeps its margin" {
+  var vehicle = joined()
+  for turn in 0..10 {
+    now = at(100ms * turn)
+    vehicle.note_no_reply(now)
+    vehicle.note_scan(1, -69, now)
+    expect vehicle.has_working_link() and vehicle.roam(now) is none
+    _ = vehicle.receive(Reply<Int> { ..reply(1, 0, 1), packet: none }, -70, now)
+  }
+}
+
+test "a late reply from an earlier visit doesn't end a silence, even at the same point" {
+  var vehicle = joined()
+  vehicle.move_to(1, 0s)
+  vehicle.move_to(0, 1s)
+  vehicle.note_no_reply(at(2s))
+  _ = vehicle.receive(each(reply(1, 0, 2), reply(2, 1, 2)), -70, at(2030ms))
+  vehicle.note_no_reply(at(2060ms))
+  expect not vehicle.has_working_link()
+}
+
 test "one missed poll and a long sleep don't lose the link" {
   var vehicle = joined()
   vehicle.note_no_reply(at(10ms))
