@@ -172,6 +172,29 @@ pub fn Vehicle.roam(edit self, now: MonotonicTime) -> ignorable Handover? {
     }
   }
 
+  // It moves whenever it may, to the strongest point that it may choose.
+  claim (result is not none)
+    == any track in old @signals.neighbors { (old self).may_choose(track, now) }
+  claim if result is some(handover) {
+    any chosen in old @signals.neighbors {
+      chosen.point == handover.to
+        and (old self).may_choose(chosen, now)
+        and @signals.serving == Track { ..chosen, ahead_since: none }
+        and every other in old @signals.neighbors {
+          if (old self).may_choose(other, now) { other.level <= chosen.level }
+        }
+    }
+  }
+
+  // A handover is reported truly, and no lead over the old point counts against the new one.
+  claim if result is some(handover) {
+    handover.from == (old self).visit()?.point
+      and handover.from != handover.to
+      and (handover.reason is :first_link) == (handover.from is none)
+      and (handover.reason is :better_signal) == (old self).has_working_link()
+      and every track in @signals.neighbors { track.ahead_since is none }
+  }
+
   from = @signals.serving?.point
   reason: Reason = if from is none {
     :first_link
@@ -187,6 +210,17 @@ pub fn Vehicle.roam(edit self, now: MonotonicTime) -> ignorable Handover? {
   @silence = none
   @is_idle = false
   Handover { from, to: next.point, reason }
+}
+
+// A point has to have been heard lately. It takes a whole dwell's lead to replace a working link,
+// and a reading from after the silence began to replace a lost one.
+spec fn Vehicle.may_choose(self, track: Track, now: MonotonicTime) -> Bool {
+  now - track.heard_at <= @signals.settings.forget_after
+    and if @has_working_link() {
+      track.ahead_since is some(since) and track.heard_at - since >= @signals.settings.dwell
+    } else {
+      not (@silence is some(run) and track.heard_at < run.first)
+    }
 }
 
 // Where to go with no working link. Whatever hid the old point may hide others too, so only a

@@ -20,6 +20,15 @@ test "a vehicle that has heard nothing has nobody to poll" {
   expect vehicle.roam(at(0s)) is none and vehicle.poll() is none and not vehicle.has_working_link()
 }
 
+test "a first link is the strongest point that was heard lately" {
+  var vehicle = Vehicle.new(points)
+  vehicle.note_scan(1, -50, at(0s))
+  vehicle.note_scan(2, -80, at(1ms))
+  vehicle.note_scan(3, -70, at(1ms))
+  (elapsed, chosen) = each((500ms, 1), (501ms, 3))
+  expect vehicle.roam(at(elapsed))?.to == u16(chosen)
+}
+
 test "each packet is handed over once and in order, and gaps are counted" {
   var vehicle = joined()
   for (sequence, is_new) in [(1, true), (1, false), (4, true), (3, false), (5, true)] {
