@@ -98,6 +98,9 @@ pub fn Session.answer(edit self, poll: Poll, now: MonotonicTime) -> Reply<T>? {
       }
   }
 
+  // A vehicle scans when it's told that nothing more waits, and that would lengthen a pause.
+  claim if result is some(reply) { reply.has_more == (@is_holding or @buffer.packets.size > 1) }
+
   claim if result is not none {
     @buffer.confirmed == max(old @buffer.confirmed, poll.received)
   }

@@ -72,6 +72,12 @@ test "the new point holds fresh packets back until the end marker" {
   expect session.is_serving() and session.timeouts == 0
 }
 
+test "a reply during a hold says that there's more, even with an empty buffer" {
+  var session = joined(2)
+  expect session.answer(poll(2, 0), at(49ms))?.has_more == true
+  expect session.answer(poll(2, 0), at(50ms))?.has_more == false
+}
+
 test "the old point forwards what's undelivered, then an end marker, and answers no more" {
   var session = serving([1, 2, 3])
   _ = session.offer(poll(1, 1))

@@ -34,6 +34,7 @@ pub type Vehicle {
   claim every pub method except [roam] { @visit() == (old self).visit() }
   claim every pub method except [receive, note_scan, roam] { @signals == old @signals }
   claim every pub method except [receive, note_no_reply, roam] { @silence == old @silence }
+  claim every pub method except [receive, note_no_reply] { old @is_idle or not @is_idle }
 
 // `points` lists the access points to scan for.
 pub fn Vehicle.new(points: [Point], settings: Settings = Settings {}) -> Vehicle {
@@ -81,7 +82,9 @@ pub fn Vehicle.receive<T: Owned + Copy>(
   // Every reply of the current visit ends a silence and is a reading, even if it's weak or has no
   // packet. Any other reply changes nothing.
   claim if old reply.visit == @visit() {
-    @silence is none and @signals.has_heard_serving(old @signals, reading, now)
+    @silence is none
+      and @signals.has_heard_serving(old @signals, reading, now)
+      and @is_idle == not old reply.has_more
   } else {
     identical(self, old self)
   }
@@ -116,6 +119,9 @@ pub fn Vehicle.note_no_reply(edit self, now: MonotonicTime) {
 // Returns a point to scan now, if the radio can be spared. Report what it heard with `note_scan`.
 // Once the vehicle has an access point, there's always a poll between two scans.
 pub fn Vehicle.next_scan(edit self, now: MonotonicTime) -> Point? {
+  // A scan takes an idle moment, and uses it up.
+  claim if result is not none and @visit() is not none { old @is_idle and not @is_idle }
+
   if not @may_scan(now) { return none }
   @is_idle = false
   @scanned_at = now

@@ -141,6 +141,16 @@ test "packets that were waiting, on the wire and fresh all arrive in order" {
   expect network.delivered == [1, 2, 3, 4] and network.sessions[0].counts().forwarded == 3
 }
 
+test "a vehicle doesn't scan in the middle of a pause" {
+  var network = Network.new(8)
+  network.run(:join(1))
+  expect network.vehicle.next_scan(network.now) is none
+
+  network.empty_wires()
+  network.poll()
+  expect network.vehicle.next_scan(network.now) is not none
+}
+
 // The request for the third visit is overtaken by the fourth's, so point 0 is released only once.
 test "packets aren't stranded at a point whose second visit the gateway never saw" {
   var network = Network.new(8)
