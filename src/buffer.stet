@@ -32,6 +32,32 @@ spec fn is_in_order<T: Owned + Copy>(packets: [Packet<T>], confirmed: Int) -> Bo
   }
 }
 
+// Whether this buffer is `was` after a packet arrived. A new packet is kept if there's room and
+// counted as an overflow if there's none, and the other packets stay as they were.
+pub spec fn Buffer.has_taken(self, was: Buffer<T>, packet: Packet<T>) -> Bool {
+  before = was.packets.items()
+  is_new = packet.sequence > was.confirmed
+    and every kept in before { kept.sequence != packet.sequence }
+  @counts.overflowed
+      == was.counts.overflowed + (if is_new and before.size == @capacity { 1 } else { 0 })
+    and if is_new and before.size < @capacity {
+      any at in 0..=before.size {
+        identical(@packets.items(), before[..at] + [packet] + before[at..])
+      }
+    } else {
+      identical(@packets.items(), before)
+    }
+}
+
+// Whether this buffer is `was` without the packets up to `received`. None of them is an overflow.
+pub spec fn Buffer.has_let_go(self, was: Buffer<T>, received: Int) -> Bool {
+  before = was.packets.items()
+  @counts == Counts { ..was.counts, delivered: @counts.delivered, stale: @counts.stale }
+    and @packets.size <= before.size
+    and identical(@packets.items(), before[before.size - @packets.size..])
+    and every i in 0..before.size - @packets.size { before[i].sequence <= received }
+}
+
 // All of the buffer's memory is set aside here.
 pub fn Buffer.new(capacity: Capacity) -> Buffer<T> {
   claim result.capacity == capacity and result.packets.size == 0 and result.counts == Counts {}
@@ -43,21 +69,9 @@ pub fn Buffer.new(capacity: Capacity) -> Buffer<T> {
 
 // Keeps a packet, or counts why not. One that has been kept is never pushed out by another.
 pub fn Buffer.add(edit self, take packet: Packet<T>) {
-  spec before = (old @packets).items()
-  spec is_new = old packet.sequence > old @confirmed
-    and every kept in before { kept.sequence != old packet.sequence }
-
   claim @counts.arrived == old @counts.arrived + 1
   claim @capacity == old @capacity and @confirmed == old @confirmed
-  claim @counts.overflowed
-    == old @counts.overflowed + if is_new and before.size == @capacity { 1 } else { 0 }
-  claim if is_new and before.size < @capacity {
-    any at in 0..=before.size {
-      identical(@packets.items(), before[..at] + [old packet] + before[at..])
-    }
-  } else {
-    identical(@packets.items(), before)
-  }
+  claim @has_taken(old self, old packet)
 
   // A packet usually belongs at the back, so the search starts there.
   var at = @packets.size
@@ -81,13 +95,8 @@ pub fn Buffer.add(edit self, take packet: Packet<T>) {
 
 // Lets go of every packet up to the last one that the vehicle has received.
 pub fn Buffer.confirm(edit self, received: Size) {
-  spec before = (old @packets).items()
-
   claim @confirmed == max(old @confirmed, received)
-  claim @counts == Counts { ..old @counts, delivered: @counts.delivered, stale: @counts.stale }
-  claim @packets.size <= before.size
-  claim identical(@packets.items(), before[before.size - @packets.size..])
-  claim every i in 0..before.size - @packets.size { before[i].sequence <= received }
+  claim @has_let_go(old self, received)
 
   while @packets.size > 0 and @packets[0].sequence <= received {
     if @packets[0].sequence == received { @counts.delivered += 1 } else { @counts.stale += 1 }

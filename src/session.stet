@@ -40,6 +40,10 @@ pub type Session<T: Owned + Copy> {
   claim every pub method except [next_outgoing] {
     @buffer.counts.forwarded == old @buffer.counts.forwarded
   }
+  claim every pub method except [receive] {
+    @buffer.counts.arrived == old @buffer.counts.arrived
+      and @buffer.counts.overflowed == old @buffer.counts.overflowed
+  }
   claim @marked <= @visit
   claim if @release is some(release) { release.ended < release.next.number }
   claim if @is_holding { @marked < @visit }
@@ -103,6 +107,7 @@ pub fn Session.answer(edit self, poll: Poll, now: MonotonicTime) -> Reply<T>? {
 
   claim if result is not none {
     @buffer.confirmed == max(old @buffer.confirmed, poll.received)
+      and @buffer.has_let_go(old @buffer, poll.received)
   }
 
   claim if result is none { identical(self, old self) }
@@ -145,6 +150,11 @@ pub fn Session.receive(edit self, take envelope: Envelope<T>) {
   claim @asked_at == old @asked_at
   claim @buffer.counts.arrived
     == old @buffer.counts.arrived + if old envelope.message is :packet(_) { 1 } else { 0 }
+  claim if old envelope.message is :packet(packet) {
+    @buffer.has_taken(old @buffer, packet)
+  } else {
+    identical(@buffer, old @buffer)
+  }
 
   number = envelope.to.number
   @routed = max(@routed, number)
