@@ -34,6 +34,20 @@ pub fn Route.switch(edit self, next: Visit) -> Envelope<T>? {
   claim @sent == old @sent
   claim @visit == if old @visit is some(v) and v.number >= next.number { v } else { next }
 
+  // The old point is always released. The gateway sends a marker itself only for the first visit,
+  // or when it's asked again.
+  claim match result {
+    none => old @visit is some(v) and v.number > next.number
+    some(envelope) => if old @visit is some(v) and v.number != next.number {
+      v.number < next.number
+        and envelope.to == v
+        and envelope.message is :release(to)
+        and to == next
+    } else {
+      envelope.to == next and envelope.message is :end_marker
+    }
+  }
+
   if @visit is some(current) {
     if next.number < current.number { return none }
     if next.number > current.number {

@@ -192,6 +192,16 @@ pub fn Session.next_outgoing(edit self) -> Outgoing<T>? {
 
   claim @is_holding == old @is_holding and @asked_at == old @asked_at
 
+  // Packets and the marker go where the gateway said that the vehicle went.
+  claim if result is some(:to_point(envelope)) { envelope.to == @release?.next }
+
+  // A point that has been released doesn't fall silent while it has packets to forward, unless the
+  // vehicle is back, or while it has a marker to send, unless that waits for the one before.
+  claim if result is none and @release is some(release) {
+    (before.size == 0 or @routed >= release.next.number)
+      and (not @owes_marker or @marked < release.ended)
+  }
+
   if @owes_request {
     @owes_request = false
     return :to_gateway(Visit { number: @visit, point: @point })
