@@ -1,7 +1,7 @@
 // A vehicle, a gateway and three access points, joined by wires whose messages are delivered in
-// whatever order a test chooses.
+// whatever order a test chooses. The radio can repeat any earlier poll or reply.
 import random
-import roaming { Limits, Outgoing, Point, Route, Session, Settings, Vehicle }
+import roaming { Limits, Outgoing, Packet, Point, Poll, Reply, Route, Session, Settings, Vehicle }
 
 type Nearby = Point where it <= 2
 const points: [Point; 3] = [0, 1, 2]
@@ -16,6 +16,9 @@ data Network {
   limits: Limits,
   sessions: List<Session<Int>>,
   wires: List<InFlight> = [],
+  polls: List<Poll> = [],
+  replies: List<(Point, Reply<Int>)> = [],  // Each is kept with the point that really sent it.
+  chosen: Point = 0,                        // Where the test last moved the vehicle.
   now: MonotonicTime = MonotonicTime.distant_past(),
   delivered: List<Int> = [],  // A packet's payload is its place in the order of sending.
   sent: Int = 0,
@@ -37,6 +40,7 @@ fn Network.move_to(edit self, point: Point) {
   @vehicle.note_scan(point, -50, @now)
   @vehicle.roam(@now)
   expect @vehicle.visit()?.point == point
+  @chosen = point
 }
 
 fn Network.send(edit self) {
@@ -45,19 +49,43 @@ fn Network.send(edit self) {
   @wires.push(InFlight { from: none, outgoing: :to_point(envelope) })
 }
 
-// Every access point overhears the poll.
 fn Network.poll(edit self, is_reply_lost: Bool = false) {
   poll = @vehicle.poll() else panic("the vehicle joined at the start")
+  @polls.push(poll)
+  @broadcast(poll, is_reply_lost)
+}
+
+// Every access point overhears the poll.
+fn Network.broadcast(edit self, poll: Poll, is_reply_lost: Bool = false) {
   for point in points {
     if @sessions[point].answer(poll, @now) is some(reply) {
       expect point == poll.visit.point
-      if not is_reply_lost and @vehicle.receive(reply, -50, @now) is some(packet) {
-        @delivered.push(packet.payload)
-      }
+      @replies.push((point, reply))
+      if not is_reply_lost { @hear(point, reply) }
     }
 
     @flush(point)
   }
+}
+
+fn Network.hear(edit self, from: Point, reply: Reply<Int>) {
+  if @vehicle.receive(reply, -50, @now) is some(packet) {
+    expect from == @chosen
+    @delivered.push(packet.payload)
+  }
+}
+
+// The points that could get a packet to the vehicle right now, by answering any poll that it has
+// ever sent. Each is tried on copies, with a new packet put in its reply.
+fn Network.servers(self) -> List<Point> {
+  polls = @polls + [@vehicle.poll() else panic("the vehicle joined at the start")]
+  points.filter(point => polls.any(poll => {
+    var session = copy @sessions[point]
+    reply = session.answer(poll, @now) else return false
+    var vehicle = copy @vehicle
+    packet = Packet { sequence: @sent + 1, payload: 0 }
+    vehicle.receive(Reply { ..reply, packet }, -50, @now) is not none
+  }))
 }
 
 fn Network.flush(edit self, point: Point) {
@@ -162,6 +190,30 @@ test "packets aren't stranded at a point whose second visit the gateway never sa
   expect network.delivered == [1, 2]
 }
 
+test "after a timeout the old point still thinks that it serves, but only the new one does" {
+  var network = Network.new(8)
+  for step in [Step.send, :deliver_all, :lose_reply, :join(1), :deliver(0), :send, :deliver(1)] {
+    network.run(step)
+  }
+
+  network.wires.clear()  // The release is lost.
+  network.now += max_pause
+  network.poll()
+  expect network.sessions.map(session => session.is_serving()) == [true, true, false]
+  expect network.servers() == [1] and network.delivered == [2]
+}
+
+test "a reply that comes after its visit is over is ignored, and its packet is forwarded" {
+  var network = Network.new(8)
+  for step in [Step.send, :deliver_all, :lose_reply, :join(1)] { network.run(step) }
+  for (from, reply) in copy network.replies { network.hear(from, reply) }
+  expect network.delivered == []
+
+  network.empty_wires()
+  network.poll()
+  expect network.delivered == [1]
+}
+
 type Tight = Int where 1 <= it <= 4
 
 fn check_sound_wires(capacity: Int, steps: [Step]) {
@@ -188,7 +240,20 @@ test "on sound wires one point serves, and only a counted overflow loses a packe
   check_sound_wires(capacity else steps.size + 1, steps)
 }
 
-type Fault = normal(Step) | lose(u8) | repeat(u8) | overtake(u8) | restart(Nearby) | wait(u8)
+type Fault =
+  | normal(Step)
+  | lose(u8)
+  | repeat(u8)
+  | overtake(u8)
+  | restart(Nearby)
+  | wait(u8)
+  | late_poll(u8)
+  | late_reply(u8)
+
+// Counts back from the end, since generated numbers tend to be small.
+fn recent<T: Owned + Copy>(items: [T], pick: u8) -> T {
+  items[items.size - 1 - Int(pick) % items.size]
+}
 
 fn check_faulty_wires(capacity: Int, faults: [Fault]) {
   var network = Network.new(capacity)
@@ -201,8 +266,14 @@ fn check_faulty_wires(capacity: Int, faults: [Fault]) {
       :overtake(pick) => if in_flight > 0 { network.deliver(Int(pick) % in_flight) }
       :restart(point) => network.sessions[point] = Session<Int>.new(point, network.limits)
       :wait(ms) => network.now += 1ms * Int(ms)
+      :late_poll(pick) => network.broadcast(recent(network.polls, pick))
+      :late_reply(pick) => {
+        (from, reply) = recent(network.replies, pick)
+        network.hear(from, reply)
+      }
     }
 
+    expect network.servers() == [network.chosen]
     expect network.sessions.all(session => session.waiting() <= capacity)
   }
 
@@ -211,7 +282,7 @@ fn check_faulty_wires(capacity: Int, faults: [Fault]) {
   expect network.delivered.size + network.vehicle.missed == network.sent
 }
 
-test "whatever the wires and points do, order is kept, losses are counted and service returns" (
+test "whatever fails, one point serves, order is kept, losses are counted and service returns" (
   capacity: Tight,
   faults: List<Fault>,
 ) {
@@ -238,6 +309,9 @@ test "the same holds over long runs" (seed: u32, capacity: Tight?) {
     pick = u8(rng.below(256))
     mishaps = [Fault.lose(pick), :repeat(pick), :overtake(pick), :restart(pick % 3), :wait(pick)]
     if rng.chance(0.2) { faults.push(mishaps[rng.below(mishaps.size)]) }
+    if rng.chance(0.1) {
+      faults.push(if rng.chance(0.5) { :late_poll(pick % 8) } else { :late_reply(pick % 8) })
+    }
   }
 
   check_sound_wires(capacity else 151, steps)
