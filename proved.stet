@@ -1,5 +1,8 @@
 // Laws about runs of calls. This file is only here for its proofs.
-import ./src/messages { Point, Reply, Visit }
+part proofs/one_point
+
+import ./src/messages { Point, Poll, Reply, Visit }
+import ./src/session { Session }
 import ./src/settings { Dbm, Settings }
 import ./src/vehicle { Vehicle }
 

@@ -56,7 +56,12 @@ pub fn Vehicle.has_working_link(self) -> Bool {
 }
 
 // The next poll to send. Report how it went with `receive` or `note_no_reply`.
-pub fn Vehicle.poll(self) -> Poll? { Poll { visit: try @visit(), received: @received } }
+pub fn Vehicle.poll(self) -> Poll? {
+  // A point lets go of whatever a poll confirms, so it mustn't confirm more than has come.
+  claim result?.visit == @visit() and if result is some(next) { next.received == @received }
+
+  Poll { visit: try @visit(), received: @received }
+}
 
 // Takes a reply and the strength that it was heard at, and returns its packet if that's a new one.
 pub fn Vehicle.receive<T: Owned + Copy>(
