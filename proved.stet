@@ -1,8 +1,9 @@
 // Laws about runs of calls. This file is only here for its proofs.
-part proofs/one_point
+part proofs/one_point, proofs/one_ready
 
-import ./src/messages { Point, Poll, Reply, Visit }
-import ./src/session { Session }
+import ./src/messages { Envelope, Point, Poll, Reply, Visit }
+import ./src/route { Route }
+import ./src/session { Limits, Session }
 import ./src/settings { Dbm, Settings }
 import ./src/vehicle { Vehicle }
 

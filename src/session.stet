@@ -47,6 +47,7 @@ pub type Session<T: Owned + Copy> {
   claim @marked <= @visit
   claim if @release is some(release) { release.ended < release.next.number }
   claim if @is_holding { @marked < @visit }
+  claim if not @is_holding and @timeouts == 0 { @marked == @visit }
 
 pub fn Session.new(point: Point, limits: Limits = Limits {}) -> Session<T> {
   claim result.buffer.capacity == limits.capacity and result.max_pause == limits.max_pause
@@ -192,6 +193,8 @@ pub fn Session.next_outgoing(edit self) -> Outgoing<T>? {
 
   claim @is_holding == old @is_holding and @asked_at == old @asked_at
 
+  claim if result is some(:to_gateway(visit)) { visit == Visit { number: @visit, point: @point } }
+
   // Packets and the marker go where the gateway said that the vehicle went.
   claim if result is some(:to_point(envelope)) { envelope.to == @release?.next }
 
@@ -225,4 +228,19 @@ pub fn Session.next_outgoing(edit self) -> Outgoing<T>? {
   }
 
   none
+}
+
+// These are for the law in proofs/one_ready.stet.
+
+// The latest visit whose end marker has come here, or 0.
+pub spec fn Session.last_marked(self) -> Int { @marked }
+
+// The latest visit that this point has been released from, or 0.
+pub spec fn Session.last_released(self) -> Int { @release?.ended else 0 }
+
+pub spec fn Session.released_to(self) -> Visit? { @release?.next }
+
+// Whether this point is serving a visit from `first` on, and has had that visit's end marker.
+pub spec fn Session.is_ready_since(self, first: Int) -> Bool {
+  @is_serving() and @marked == @visit and @visit >= first
 }

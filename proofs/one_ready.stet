@@ -1,0 +1,127 @@
+// An end marker is a promise that every earlier point has stopped serving. This proves that for a
+// gateway and any number of points, on wires that lose, delay, reorder and repeat their messages.
+part of proved
+
+// Each method is something that can happen next, and has to keep the claims. The polls and requests
+// needn't even be ones that were sent.
+pub type Depot {
+  route: Route<Int>,
+  sessions: List<Session<Int>>,
+  // Every envelope that has ever been sent. Any of them may arrive at any time, or never.
+  sent: List<Envelope<Int>> = [],
+  // The visits that the gateway has switched to.
+  visits: List<Visit> = [],
+  // The gateway's visit when it was last asked twice or a point last restarted, or else 0. Markers
+  // promise nothing about the visits before that.
+  upset: Size = 0,
+}
+  claim every i, session in @sessions { session.point == i }
+  claim if @route.visit is some(current) { @visits.has(current) }
+  claim every visit in @visits {
+    @route.visit is some(current) and visit.number <= current.number
+  }
+  claim every a in @visits {
+    every b in @visits {
+      if a.number == b.number { a == b }
+    }
+  }
+  claim @upset <= (@route.visit?.number else 0)
+  claim every envelope in @sent { @is_truthful(envelope) }
+  claim every session in @sessions { @knows_truly(session) }
+
+// Whether the gateway has switched to this visit.
+spec fn Depot.has_seen(self, number: Int, point: Point) -> Bool {
+  any visit in @visits { visit.number == number and visit.point == point }
+}
+
+// Whether the gateway went straight from the visit with this number to `next`.
+spec fn Depot.is_next(self, number: Int, next: Visit) -> Bool {
+  @visits.has(next) and every visit in @visits { not (number < visit.number < next.number) }
+}
+
+// Whether each point has been released from its visits before this one.
+spec fn Depot.is_clear(self, number: Int) -> Bool {
+  every visit in @visits {
+    if @upset <= visit.number < number {
+      visit.point < @sessions.size and @sessions[visit.point].last_released() >= visit.number
+    }
+  }
+}
+
+// A release names the visit that really came next, and a marker keeps its promise.
+spec fn Depot.is_truthful(self, envelope: Envelope<Int>) -> Bool {
+  match envelope.message {
+    :packet(_) => true
+    :release(next) => @visits.has(envelope.to) and @is_next(envelope.to.number, next)
+    :end_marker => @visits.has(envelope.to) and @is_clear(envelope.to.number)
+  }
+}
+
+// The same goes for the last marker and the last release that a session took.
+spec fn Depot.knows_truly(self, session: Session<Int>) -> Bool {
+  marked = session.last_marked()
+  released = session.last_released()
+  (marked == 0 or (@has_seen(marked, session.point) and @is_clear(marked)))
+    and if session.released_to() is some(next) {
+      @has_seen(released, session.point) and @is_next(released, next)
+    }
+}
+
+pub fn Depot.new() -> Depot { Depot { route: Route<Int>.new(), sessions: [] } }
+
+pub fn Depot.add_point(edit self, limits: Limits) {
+  point = Point.of(@sessions.size) else return
+  @sessions.push(Session<Int>.new(point, limits))
+}
+
+pub fn Depot.restart(edit self, point: Point, limits: Limits) {
+  if point >= @sessions.size { return }
+  @sessions[point] = Session<Int>.new(point, limits)
+  @upset = @route.visit?.number else 0
+}
+
+pub fn Depot.send(edit self, payload: Int) {
+  envelope = @route.send(payload) catch _ { return }
+  @sent.push(envelope)
+}
+
+pub fn Depot.poll(edit self, point: Point, poll: Poll, now: MonotonicTime) {
+  if point < @sessions.size { _ = @sessions[point].answer(poll, now) }
+}
+
+pub fn Depot.request(edit self, visit: Visit) {
+  is_repeat = visit.number == @route.visit?.number
+  if is_repeat and visit != @route.visit { return }  // A vehicle never gives two visits one number.
+  envelope = @route.switch(visit) else return
+  if is_repeat { @upset = visit.number } else { @visits.push(visit) }
+  @sent.push(envelope)
+}
+
+pub fn Depot.deliver(edit self, at: Size) {
+  if at >= @sent.size or @sent[at].to.point >= @sessions.size { return }
+  @sessions[@sent[at].to.point].receive(@sent[at])
+}
+
+pub fn Depot.take_outgoing(edit self, point: Point) {
+  if point < @sessions.size and @sessions[point].next_outgoing() is some(:to_point(envelope)) {
+    @sent.push(envelope)
+  }
+}
+
+pub proof fn one_point_is_ready(depot: Depot) {
+  // Until a pause times out or there's an upset, no two points say that they're serving.
+  claim if depot.upset == 0 and every session in depot.sessions { session.timeouts == 0 } {
+    every i, a in depot.sessions {
+      every j, b in depot.sessions {
+        if a.is_serving() and b.is_serving() { i == j }
+      }
+    }
+  }
+
+  // After that it still holds among later visits, for the points whose markers have come.
+  claim every i, a in depot.sessions {
+    every j, b in depot.sessions {
+      if a.is_ready_since(depot.upset) and b.is_ready_since(depot.upset) { i == j }
+    }
+  }
+}
