@@ -26,6 +26,10 @@ test "a new route overtakes an old habit, and in the end replaces it" {
   expect ranking(habit + List.filled(40, Point(2))) == [2]
 }
 
+test "a newcomer doesn't inherit the weight of the follower that it crowds out" {
+  expect ranking([1, 2, 3, 4, 1, 2, 3, 4, 5]) == [4, 3, 2, 5]
+}
+
 type Nearby = Point where it <= 6
 
 test "only points that have followed are listed, once each, and the latest always is" (

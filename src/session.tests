@@ -129,6 +129,17 @@ test "once packets come for the vehicle's return, they stay, and only the marker
   expect session.offer(poll(3, 0)) == 1
 }
 
+test "a point that's released to a later visit of its own serves again" {
+  var session = serving([1])
+  _ = session.offer(poll(3, 0))
+  session.hand(1, :release(Visit { number: 3, point: here }))
+  for outgoing in session.drain() {
+    if outgoing is :to_point(envelope) { session.receive(envelope) }
+  }
+
+  expect session.is_serving() and session.offer(poll(3, 0)) == 1
+}
+
 test "another visit's marker doesn't end the hold" {
   var session = joined(3)
   session.hand(each(1, 4), :end_marker)

@@ -145,6 +145,12 @@ test "each unanswered poll allows one scan, even with packets waiting" {
   }
 }
 
+test "after a handover the new point is polled before anything is scanned" {
+  var vehicle = joined()
+  vehicle.move_to(1, 1s, answers: false)
+  expect vehicle.next_scan(at(2s)) is none
+}
+
 fn Vehicle.scans(edit self, count: Size, elapsed: Duration) -> List<Point> {
   List.filled(count, 0).filter_map(_ => {
     @note_no_reply(at(elapsed))

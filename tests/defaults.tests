@@ -1,5 +1,5 @@
 // The defaults that README.md lists.
-import roaming { Envelope, Limits, Packet, Session, Settings, Visit }
+import roaming { Envelope, Limits, Packet, Session, Settings, Vehicle, Visit }
 
 test "the defaults are the documented ones" {
   expect Limits {} == Limits { capacity: 32, max_pause: 50ms }
@@ -21,4 +21,17 @@ test "a session that's given no limits has room for 32 packets" {
   }
 
   expect session.waiting() == 32 and session.counts().overflowed == 8
+}
+
+test "the README's example moves at 0 ms and at 600 ms" {
+  var vehicle = Vehicle.new([0, 1]), moves = List<(Int, Int)>()
+  start = MonotonicTime.distant_past()
+  vehicle.note_scan(0, -70, start)
+  for ms in 0..1000 by 100 {
+    now = start + 1ms * ms
+    if ms > 0 { vehicle.note_scan(1, -60, now) }
+    if vehicle.roam(now) is some(handover) { moves.push((ms, Int(handover.to))) }
+  }
+
+  expect moves == [(0, 0), (600, 1)]
 }

@@ -133,7 +133,7 @@ fn Network.settle(edit self) {
   @send()
   @empty_wires()
   for _ in 0..2 { @poll() }
-  expect @delivered.last() == @sent
+  expect @delivered.last() == @sent and @sessions[@chosen].is_serving()
 }
 
 type Step = send | poll | lose_reply | move_to(Nearby) | join(Nearby) | deliver(u8) | deliver_all
