@@ -57,13 +57,13 @@ spec fn Depot.is_truthful(self, envelope: Envelope<Int>) -> Bool {
   }
 }
 
-// The same goes for the last marker and the last release that a session took.
+// The same goes for the last marker that a session took, and the releases that it has yet to pass
+// on.
 spec fn Depot.knows_truly(self, session: Session<Int>) -> Bool {
   marked = session.last_marked()
-  released = session.last_released()
   (marked == 0 or (@has_seen(marked, session.point) and @is_clear(marked)))
-    and if session.released_to() is some(next) {
-      @has_seen(released, session.point) and @is_next(released, next)
+    and every (ended, next) in session.owed_markers() {
+      @has_seen(ended, session.point) and @is_next(ended, next)
     }
 }
 

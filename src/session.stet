@@ -27,7 +27,9 @@ pub type Session<T: Owned + Copy> {
   asked_at: MonotonicTime = MonotonicTime.distant_past(),
   owes_request: Bool = false,
   release: Release? = none,  // The latest one.
-  owes_marker: Bool = false,
+  // The releases whose end markers haven't been sent, oldest first. There's more than one only if
+  // the vehicle has come and gone again while the first was waiting for the marker before it.
+  owed: Deque<Release> = Deque(),
   // How many pauses were ended by `max_pause`, and not by an end marker.
   pub readonly timeouts: Size = 0,
 }
@@ -44,8 +46,15 @@ pub type Session<T: Owned + Copy> {
     @buffer.counts.arrived == old @buffer.counts.arrived
       and @buffer.counts.overflowed == old @buffer.counts.overflowed
   }
+  claim every pub method except [receive] { @release == old @release }
+  claim every pub method except [receive, next_outgoing] { @owed.items() == (old @owed).items() }
   claim @marked <= @visit
   claim if @release is some(release) { release.ended < release.next.number }
+  claim every owed in @owed {
+    @release is some(latest)
+      and owed.ended <= latest.ended
+      and owed.next.number <= latest.next.number
+  }
   claim if @is_holding { @marked < @visit }
   claim if not @is_holding and @timeouts == 0 { @marked == @visit }
 
@@ -157,13 +166,23 @@ pub fn Session.receive(edit self, take envelope: Envelope<T>) {
     identical(@buffer, old @buffer)
   }
 
+  // Each new release is owed a marker, and doesn't displace one that's owed already.
+  claim if old envelope.message is :release(next)
+      and (old @release?.next.number else 1) <= old envelope.to.number < next.number {
+    @release == Release { ended: old envelope.to.number, next }
+      and @owed.items() == (old @owed).items() + [Release { ended: old envelope.to.number, next }]
+  } else {
+    @release == old @release and @owed.items() == (old @owed).items()
+  }
+
   number = envelope.to.number
   @routed = max(@routed, number)
   match take envelope.message {
     :packet(packet) => @buffer.add(packet)
-    :release(next) => if (@release?.ended else 0) < number < next.number {
-      @release = Release { ended: number, next }
-      @owes_marker = true
+    :release(next) => if (@release?.next.number else 1) <= number < next.number {
+      release = Release { ended: number, next }
+      @release = release
+      @owed.push_back(release)
     }
     :end_marker => if @marked < number <= @visit {
       @marked = number
@@ -195,14 +214,22 @@ pub fn Session.next_outgoing(edit self) -> Outgoing<T>? {
 
   claim if result is some(:to_gateway(visit)) { visit == Visit { number: @visit, point: @point } }
 
-  // Packets and the marker go where the gateway said that the vehicle went.
-  claim if result is some(:to_point(envelope)) { envelope.to == @release?.next }
+  // Packets go where the gateway last said that the vehicle went, and each release gets its own
+  // marker, in turn.
+  claim if result is some(:to_point(envelope)) and envelope.message is not :packet(_) {
+    envelope.message is :end_marker
+      and envelope.to == (old @owed).items().first()?.next
+      and @owed.items() == (old @owed).items()[1..]
+  } else {
+    @owed.items() == (old @owed).items()
+      and if result is some(:to_point(envelope)) { envelope.to == @release?.next }
+  }
 
   // A point that has been released doesn't fall silent while it has packets to forward, unless the
   // vehicle is back, or while it has a marker to send, unless that waits for the one before.
   claim if result is none and @release is some(release) {
     (before.size == 0 or @routed >= release.next.number)
-      and (not @owes_marker or @marked < release.ended)
+      and if @owed.items().first() is some(oldest) { @marked < oldest.ended }
   }
 
   if @owes_request {
@@ -210,8 +237,7 @@ pub fn Session.next_outgoing(edit self) -> Outgoing<T>? {
     return :to_gateway(Visit { number: @visit, point: @point })
   }
 
-  release = try @release
-  to = release.next
+  to = try @release?.next
 
   // Packets only move on to later visits, so they can't go round in a circle. This mustn't go by
   // `visit`: if the vehicle was back so briefly that the gateway never knew, no release will come
@@ -222,9 +248,10 @@ pub fn Session.next_outgoing(edit self) -> Outgoing<T>? {
 
   // After two quick handovers, packets from the point before this one may still be on their way
   // here. Our marker has to follow those too, so it waits for theirs.
-  if @owes_marker and @marked >= release.ended {
-    @owes_marker = false
-    return :to_point(Envelope { to, message: :end_marker })
+  if @owed.first() is some(oldest) and @marked >= oldest.ended {
+    marker = Envelope<T> { to: oldest.next, message: :end_marker }
+    @owed.pop_front()
+    return :to_point(marker)
   }
 
   none
@@ -238,7 +265,10 @@ pub spec fn Session.last_marked(self) -> Int { @marked }
 // The latest visit that this point has been released from, or 0.
 pub spec fn Session.last_released(self) -> Int { @release?.ended else 0 }
 
-pub spec fn Session.released_to(self) -> Visit? { @release?.next }
+// For each marker that's owed, the visit that ended here and the one that the marker is for.
+pub spec fn Session.owed_markers(self) -> [(Size, Visit)] {
+  @owed.items().map(release => (release.ended, release.next))
+}
 
 // Whether this point is serving a visit from `first` on, and has had that visit's end marker.
 pub spec fn Session.is_ready_since(self, first: Int) -> Bool {

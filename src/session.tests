@@ -119,6 +119,16 @@ test "a point that's left during its hold sends its marker after the one that it
   expect session.drain() == [onward(3, packet(1)), onward(3, :end_marker)]
 }
 
+test "a point that's left twice sends both markers, even if only the later one reaches it" {
+  var session = joined(2)
+  session.hand_release(2)
+  _ = session.offer(poll(4, 0))
+  session.hand_release(4)
+  expect session.drain() == [:to_gateway(Visit { number: 4, point: here })]
+  session.hand(4, :end_marker)
+  expect session.drain() == [onward(3, :end_marker), onward(5, :end_marker)]
+}
+
 test "once packets come for the vehicle's return, they stay, and only the marker goes" {
   var session = serving([1])
   _ = session.offer(poll(3, 0))

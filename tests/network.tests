@@ -190,6 +190,16 @@ test "packets aren't stranded at a point whose second visit the gateway never sa
   expect network.delivered == [1, 2]
 }
 
+// Point 1 is released from visits 2 and 4 before the marker for visit 2 has reached it.
+test "a marker isn't forgotten when a point is left twice before it can be sent" {
+  var network = Network.new(8)
+  for step in [Step.send, :join(1), :join(0), :join(1), :join(0), :deliver_all, :poll] {
+    network.run(step)
+  }
+
+  expect network.delivered == [1] and network.sessions[0].timeouts == 0
+}
+
 test "after a timeout the old point still thinks that it serves, but only the new one does" {
   var network = Network.new(8)
   for step in [Step.send, :deliver_all, :lose_reply, :join(1), :deliver(0), :send, :deliver(1)] {
@@ -240,6 +250,7 @@ fn check_sound_wires(capacity: Int, steps: [Step]) {
   }
 
   network.settle()
+  expect network.sessions.all(session => session.timeouts == 0)
   overflowed = network.sessions.sum(session => session.counts().overflowed)
   if capacity >= network.sent { expect overflowed == 0 }
   expect network.delivered.is_sorted() and Set.of(network.delivered).size == network.delivered.size
