@@ -112,6 +112,10 @@ pub fn Session.answer(edit self, poll: Poll, now: MonotonicTime) -> Reply<T>? {
       }
   }
 
+  // A point that answers is either in a pause or says that it's serving, so no packet ever comes
+  // from one that says it isn't.
+  claim if result is not none { @is_serving() == not @is_holding }
+
   // A vehicle scans when it's told that nothing more waits, and that would lengthen a pause.
   claim if result is some(reply) { reply.has_more == (@is_holding or @buffer.packets.size > 1) }
 

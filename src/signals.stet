@@ -16,6 +16,10 @@ pub data Track {
   ahead_since: MonotonicTime? = none,
 }
 
+pub spec fn Track.is_same_signal(self, other: Track) -> Bool {
+  @point == other.point and @level == other.level and @heard_at == other.heard_at
+}
+
 pub type Signals {
   pub readonly settings: Settings,
   pub readonly serving: Track? = none,

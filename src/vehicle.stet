@@ -206,6 +206,12 @@ pub fn Vehicle.roam(edit self, now: MonotonicTime) -> ignorable Handover? {
       and every track in @signals.neighbors { track.ahead_since is none }
   }
 
+  // It leaves each point's smoothed signal as it was.
+  claim every track in @signals.neighbors {
+    (old @signals.serving is some(left) and track.is_same_signal(left))
+      or any was in old @signals.neighbors { track.is_same_signal(was) }
+  }
+
   from = @signals.serving?.point
   reason: Reason = if from is none {
     :first_link
