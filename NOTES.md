@@ -2,6 +2,7 @@
 
 ## Open questions
 - **What is a working link?** SPEC.md doesn't say. Here it's one that answers polls, however weakly. It stops working when its polls have gone unanswered for `lost_after`, and may then be left with no margin and no wait.
+- **When does a point serve a vehicle?** Here it's when the vehicle takes that point's packets. A point that hasn't been told of a handover can't know that, so after a timeout, a repeated request or a restart, `is_serving()` may be true at an old point too, until it's released, which may be never. Ruling that out would take a lease that runs out.
 - **Which wins, a brief pause or no loss?** If the end marker is late, they conflict. Here the pause ends at `max_pause`, and forwarded packets that come too late to be in order are dropped and counted.
 - **How brief, how small and how much better?** SPEC.md gives no numbers, so they're all settings.
 
@@ -14,8 +15,9 @@
 6. A working link is left only for one that has stayed better by the set margin.
 
 ## Other rules
+- Any reply of the current visit ends a silence and is a reading, even an empty or a weak one. A reply from an earlier visit is ignored.
 - A moment is idle if the last reply said that nothing more was waiting, or the last poll went unanswered. So a vehicle whose link is always busy and never drops a poll doesn't scan.
-- There's a poll between any two scans, except before the vehicle has its first point.
+- There's a poll between any two scans, except before the vehicle has its first point. A new point is polled before anything is scanned.
 - Scans alternate between a sweep of all points and a shortlist: the strongest neighbor, and the three that most often follow the current point.
 - Each vehicle learns for itself, from handovers whose new point answered, and recent ones count for more. Learning only steers scans, and never lowers the margin.
 - A vehicle with no point yet joins the strongest that it has heard, without waiting to hear the rest.
@@ -23,3 +25,5 @@
 - A lead starts again after a dip below the margin, a scan that hears nothing, a gap of over `forget_after`, or a handover. A tie is never a lead.
 - A full buffer drops the packet that arrives, whether it's fresh or forwarded.
 - A new point that gets no end marker asks the gateway again every `max_pause`, for as long as it's polled.
+- The gateway answers a repeated request with an end marker, even if it was the wire that repeated it. That can end a pause before the forwarded packets come.
+- Each release gets its own end marker. A point that's left several times before its own marker comes keeps a few bytes for each, outside its buffer, until one does.

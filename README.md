@@ -71,18 +71,31 @@ On one core, bench/main.stet measured about 26 ns to take a packet from the gate
 
 ## What's proved
 
-- A vehicle takes packets only from the point that it chose last, and a point answers only polls that name it. When a point sends its end marker it has stopped serving and emptied its buffer, unless the vehicle has come back.
+**One point at a time**
+- Whatever state the points are in, and however late a poll or a reply comes, a vehicle takes packets only from the point that it chose last. A point answers only polls that name it.
+- Among any number of points, on wires that lose, delay, reorder and repeat messages, at most one says `is_serving()`. That proof stops when a pause times out, the gateway gets the same request twice, or a point restarts. After one of those, an old point may still say that it serves, though it can't get a packet to the vehicle. The rule then still holds among the points that get their end markers for later visits.
+- When a point sends an end marker it has stopped serving and emptied its buffer, unless the vehicle has come back.
+
+**Packets**
 - The gateway numbers packets one after another, and a vehicle takes them only in rising order, so none comes twice. `missed` is exactly the numbers that it skipped.
 - A buffer never holds more than its capacity. Every packet that reaches it is waiting there or is in one of the counts, and `overflowed` counts exactly the new packets that found it full. One that's been kept leaves only by being forwarded, or once the vehicle has it or a later one.
+- When the gateway switches, it releases the old point. That point forwards all that it has, unless the vehicle has come back. It sends an end marker for each release that it gets in order, as soon as it has had its own.
 - A pause ends at its end marker, or else at the first poll that comes `max_pause` or more after it began. From then on, a poll is offered the oldest packet in the buffer.
-- A working link is left only for a point whose smoothed signal is better by the margin, and never within `dwell` of a moment when it wasn't. A smoothed signal always lies between its last value and the new reading.
+- A reply says `has_more` exactly when the point is pausing or has another packet waiting. After such a reply the vehicle doesn't scan until it has had another, or a poll has gone unanswered.
 
-The proofs are checked for the payload types that this project uses.
+**Roaming**
+- Every reply of the current visit and every scan is a reading, however weak. It moves that point's smoothed signal toward it, by the time since the last reading as a share of `smoothing`, and at most all the way. A point that's new or has been forgotten starts at its reading.
+- A link works from its handover on, except while the polls since its last reply have gone unanswered for `lost_after`. An empty reply counts, and one from an earlier visit doesn't.
+- A working link is left only for a point whose smoothed signal is better by the margin, and never within `dwell` of a moment when it wasn't. A lost link is left only for a point that has been heard since the silence began.
+- `roam` does move when a point that was heard within `forget_after` has earned it, and takes the strongest such point.
+
+The proofs are checked with `Int` payloads. They cover calls that return, and take the times, readings and unanswered polls that you report as true. The laws about many calls are in [proved.stet](proved.stet) and [proofs/](proofs).
 
 ## What's only tested
 
-- The parts together, through overlapping handovers. On wires that keep order and lose nothing, with no timeout, at most one point is ready to serve, and only a counted overflow loses a packet. With lost, repeated and reordered messages and restarted points, order is kept and service comes back. There an old point may still think that it serves, but the vehicle neither polls it nor listens to it.
-- That a vehicle does move when it should, when a link counts as lost, and how fast the smoothing follows a change.
-- Scanning, and learning which point follows which.
+- The parts together, through overlapping handovers. On wires that keep order and lose nothing, every pause ends by its marker, and only a counted overflow loses a packet. With timeouts, restarted points, lost, repeated and reordered messages, and late polls and replies, service comes back and the payloads arrive in the order that they were sent.
+- That a new point asks the gateway to switch, and asks again after a timeout. That `timeouts` is right, and which of `delivered` and `stale` a packet is counted in.
+- That a vehicle does scan, how often and for which points, and learning which point follows which.
+- The default settings.
 
 It's checked at run time that an envelope is given to the session of the point that it names.
