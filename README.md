@@ -84,7 +84,7 @@ On one core, bench/main.stet measured about 26 ns to take a packet from the gate
 - A reply says `has_more` exactly when the point is pausing or has another packet waiting. After such a reply the vehicle doesn't scan until it has had another, or a poll has gone unanswered.
 
 **Roaming**
-- Every reply of the current visit and every scan is a reading, however weak. It moves that point's smoothed signal toward it, by the time since the last reading as a share of `smoothing`, and at most all the way. A point that's new or has been forgotten starts at its reading.
+- Every reply of the current visit and every scan that hears a point is a reading, however weak. It moves that point's smoothed signal toward it, by the time since the last reading as a share of `smoothing`, and at most all the way. A point that's new or has been forgotten starts at its reading.
 - A link works from its handover on, except while the polls since its last reply have gone unanswered for `lost_after`. An empty reply counts, and one from an earlier visit doesn't.
 - A working link is left only for a point whose smoothed signal is better by the margin, and never within `dwell` of a moment when it wasn't. A lost link is left only for a point that has been heard since the silence began.
 - `roam` does move when a point that was heard within `forget_after` has earned it, and takes the strongest such point.

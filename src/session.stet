@@ -216,7 +216,11 @@ pub fn Session.next_outgoing(edit self) -> Outgoing<T>? {
 
   claim @is_holding == old @is_holding and @asked_at == old @asked_at
 
-  claim if result is some(:to_gateway(visit)) { visit == Visit { number: @visit, point: @point } }
+  // A request goes out once, so it can't keep the packets and markers behind it from going.
+  claim not @owes_request
+  claim if result is some(:to_gateway(visit)) {
+    old @owes_request and visit == Visit { number: @visit, point: @point }
+  }
 
   // Packets go where the gateway last said that the vehicle went, and each release gets its own
   // marker, in turn.
