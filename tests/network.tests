@@ -213,20 +213,18 @@ test "after a timeout the old point still thinks that it serves, but only the ne
   expect network.servers() == [1] and network.delivered == [2]
 }
 
-// The gateway can't tell this from a point that has given up waiting and asked again.
-test "a repeated request ends the pause early, and the packet that's then too late is counted" {
+test "a request that the wire repeats doesn't end the pause, or cost a packet" {
   var network = Network.new(8)
   for step in [Step.send, :deliver_all, :join(1)] { network.run(step) }
   network.wires.push(network.wires[0])
   for step in [Step.deliver(0), :deliver(0), :send] { network.run(step) }
-  for _ in 0..2 { network.deliver(1) }  // The marker and the fresh packet overtake the release.
+  while network.wires.size > 1 { network.deliver(1) }  // Everything overtakes the release.
   network.poll()
-  expect network.sessions.map(session => session.is_serving()) == [true, true, false]
-  expect network.servers() == [1] and network.delivered == [2]
+  expect network.delivered == [] and not network.sessions[1].is_serving()
 
-  network.poll()
   network.empty_wires()
-  expect network.vehicle.missed == 1 and network.sessions[1].counts().stale == 1
+  for _ in 0..2 { network.poll() }
+  expect network.delivered == [1, 2]
 }
 
 test "a reply that comes after its visit is over is ignored, and its packet is forwarded" {
