@@ -2,18 +2,21 @@
 // gateway and any number of points, on wires that lose, delay, reorder and repeat their messages.
 part of proved
 
-// Each method is something that can happen next, and has to keep the claims. The polls and requests
-// needn't even be ones that were sent.
+// Each method is something that can happen next, and has to keep the claims. The polls needn't
+// even be ones that were sent.
 pub type Depot {
   route: Route<Int>,
   sessions: List<Session<Int>>,
   // Every envelope that has ever been sent. Any of them may arrive at any time, or never.
   sent: List<Envelope<Int>> = [],
+  // The same goes for every request.
+  asked: List<Visit> = [],
   // The visits that the gateway has switched to.
   visits: List<Visit> = [],
-  // The gateway's visit when it was last asked twice or a point last restarted, or else 0. Markers
-  // promise nothing about the visits before that.
+  // The gateway's visit when it last answered a second request for one or a point last restarted,
+  // or else 0. Markers promise nothing about the visits before that.
   upset: Size = 0,
+  has_restarted: Bool = false,
 }
   claim every i, session in @sessions { session.point == i }
   claim if @route.visit is some(current) { @visits.has(current) }
@@ -26,8 +29,14 @@ pub type Depot {
     }
   }
   claim @upset <= (@route.visit?.number else 0)
+  claim if @is_calm() { @upset == 0 }
   claim every envelope in @sent { @is_truthful(envelope) }
   claim every session in @sessions { @knows_truly(session) }
+
+// Whether no pause has timed out, and no point has restarted.
+spec fn Depot.is_calm(self) -> Bool {
+  not @has_restarted and every session in @sessions { session.timeouts == 0 }
+}
 
 // Whether the gateway has switched to this visit.
 spec fn Depot.has_seen(self, number: Int, point: Point) -> Bool {
@@ -78,6 +87,7 @@ pub fn Depot.restart(edit self, point: Point, limits: Limits) {
   if point >= @sessions.size { return }
   @sessions[point] = Session<Int>.new(point, limits)
   @upset = @route.visit?.number else 0
+  @has_restarted = true
 }
 
 pub fn Depot.send(edit self, payload: Int) {
@@ -89,7 +99,8 @@ pub fn Depot.poll(edit self, point: Point, poll: Poll, now: MonotonicTime) {
   if point < @sessions.size { _ = @sessions[point].answer(poll, now) }
 }
 
-pub fn Depot.request(edit self, visit: Visit) {
+pub fn Depot.request(edit self, at: Size) {
+  visit = @asked.get(at) else return
   is_repeat = visit.number == @route.visit?.number
   if is_repeat and visit != @route.visit { return }  // A vehicle never gives two visits one number.
   envelope = @route.switch(visit) else return
@@ -103,14 +114,17 @@ pub fn Depot.deliver(edit self, at: Size) {
 }
 
 pub fn Depot.take_outgoing(edit self, point: Point) {
-  if point < @sessions.size and @sessions[point].next_outgoing() is some(:to_point(envelope)) {
-    @sent.push(envelope)
+  if point >= @sessions.size { return }
+  outgoing = @sessions[point].next_outgoing() else return
+  match outgoing {
+    :to_gateway(visit) => @asked.push(visit)
+    :to_point(envelope) => @sent.push(envelope)
   }
 }
 
 pub proof fn one_point_is_ready(depot: Depot) {
-  // Until a pause times out or there's an upset, no two points say that they're serving.
-  claim if depot.upset == 0 and every session in depot.sessions { session.timeouts == 0 } {
+  // Until a pause times out or a point restarts, no two points say that they're serving.
+  claim if depot.is_calm() {
     every i, a in depot.sessions {
       every j, b in depot.sessions {
         if a.is_serving() and b.is_serving() { i == j }

@@ -111,10 +111,10 @@ fn Network.deliver(edit self, at: Int) {
   }
 }
 
-// Delivers the oldest message on the same wire as the chosen one.
-fn Network.deliver_in_order(edit self, chosen: Int) {
+// The oldest message on the same wire as the chosen one.
+fn Network.front_of_wire(self, chosen: Int) -> Int {
   wire = (@wires[chosen].from, @wires[chosen].to())
-  @deliver(@wires.find_where(other => (other.from, other.to()) == wire) else chosen)
+  @wires.find_where(other => (other.from, other.to()) == wire) else chosen
 }
 
 fn Network.empty_wires(edit self) {
@@ -148,7 +148,7 @@ fn Network.run(edit self, step: Step) {
       @move_to(point)
       @poll()
     }
-    :deliver(pick) => if not @wires.is_empty() { @deliver_in_order(Int(pick) % @wires.size) }
+    :deliver(pick) => if not @wires.is_empty() { @deliver(@front_of_wire(Int(pick) % @wires.size)) }
     :deliver_all => @empty_wires()
   }
 }
@@ -265,6 +265,34 @@ test "on sound wires one point serves, and only a counted overflow loses a packe
   check_sound_wires(capacity else steps.size + 1, steps)
 }
 
+// The message at the front of a wire is delivered, and a copy of it comes later.
+fn Network.deliver_twice(edit self, pick: u8) {
+  if @wires.is_empty() { return }
+  at = @front_of_wire(Int(pick) % @wires.size)
+  @wires.push(@wires[at])
+  @deliver(at)
+}
+
+// A step with a number first has a message repeated.
+fn check_repeating_wires(steps: [(u8?, Step)]) {
+  var network = Network.new(steps.size + 1)
+  for (repeated, step) in steps {
+    if repeated is some(pick) { network.deliver_twice(pick) }
+    network.run(step)
+    expect network.sessions.count(session => session.is_serving()) <= 1
+  }
+
+  network.settle()
+  expect network.sessions.all(session => session.timeouts == 0)
+  expect network.delivered == List.filled_by(network.sent, i => i + 1)
+}
+
+test "on wires that repeat messages one point serves, and nothing is lost" (
+  steps: List<(u8?, Step)>,
+) {
+  check_repeating_wires(steps)
+}
+
 type Fault =
   | normal(Step)
   | lose(u8)
@@ -340,5 +368,8 @@ test "the same holds over long runs" (seed: u32, capacity: Tight?) {
   }
 
   check_sound_wires(capacity else 151, steps)
+  check_repeating_wires(
+    steps.map(step => (if rng.chance(0.25) { u8(rng.below(256)) } else { none }, step))
+  )
   check_faulty_wires(capacity else 151, faults)
 }
