@@ -2,7 +2,7 @@
 
 ## Open questions
 - **What is a working link?** SPEC.md doesn't say. Here it's one that answers polls, however weakly. It stops working when its polls have gone unanswered for `lost_after`, and may then be left with no margin and no wait.
-- **When does a point serve a vehicle?** Here it's when the vehicle takes that point's packets. A point that hasn't been told of a handover can't know that, so after a timeout, a repeated request or a restart, `is_serving()` may be true at an old point too, until it's released, which may be never. Ruling that out would take a lease that runs out.
+- **When does a point serve a vehicle?** Here it's when the vehicle takes that point's packets. A point that hasn't been told of a handover can't know that, so after a timeout or a restart, `is_serving()` may be true at an old point too, until it's released, which may be never. Ruling that out would take a lease that runs out.
 - **Which wins, a brief pause or no loss?** If the end marker is late, they conflict. Here the pause ends at `max_pause`, and forwarded packets that come too late to be in order are dropped and counted.
 - **How brief, how small and how much better?** SPEC.md gives no numbers, so they're all settings.
 
@@ -25,5 +25,5 @@
 - A lead starts again after a dip below the margin, a scan that hears nothing, a gap of over `forget_after`, or a handover. A tie is never a lead.
 - A full buffer drops the packet that arrives, whether it's fresh or forwarded.
 - A new point that gets no end marker asks the gateway again every `max_pause`, for as long as it's polled.
-- The gateway answers a repeated request with an end marker, even if it was the wire that repeated it. That can end a pause before the forwarded packets come.
+- The gateway answers such a retry with an end marker, and ignores a copy of the first request. So a point that restarts in the middle of a visit pauses for all of `max_pause`, and counts a timeout.
 - Each release gets its own end marker. A point that's left several times before its own marker comes keeps a few bytes for each, outside its buffer, until one does.

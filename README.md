@@ -38,7 +38,7 @@ Each vehicle has a `Vehicle` on board, a `Route` at the gateway, and a `Session`
 | `session.receive(envelope)` | A wired message has come. |
 | `session.next_outgoing()` | After either of those, until it returns none. |
 | `route.send(payload)` | There's a packet for the vehicle. Send the envelope to `envelope.to.point`. It fails until the vehicle has joined. |
-| `route.switch(visit)` | A `:to_gateway` message has come. Send the envelope, if there is one. |
+| `route.switch(request)` | A `:to_gateway` message has come. Send the envelope, if there is one. |
 
 A handover takes three wired hops. The new point hears a poll, holds fresh packets back and asks the gateway to switch. The gateway releases the old point. That forwards its undelivered packets and then an end marker, which ends the hold.
 
@@ -73,7 +73,7 @@ On one core, bench/main.stet measured about 26 ns to take a packet from the gate
 
 **One point at a time**
 - Whatever state the points are in, and however late a poll or a reply comes, a vehicle takes packets only from the point that it chose last. A point answers only polls that name it.
-- Among any number of points, on wires that lose, delay, reorder and repeat messages, at most one says `is_serving()`. That proof stops when a pause times out, the gateway gets the same request twice, or a point restarts. After one of those, an old point may still say that it serves, though it can't get a packet to the vehicle. The rule then still holds among the points that get their end markers for later visits.
+- Among any number of points, on wires that lose, delay, reorder and repeat messages, at most one says `is_serving()`. That proof stops when a pause times out or a point restarts. After either, an old point may still say that it serves, though it can't get a packet to the vehicle. The rule then still holds among the points that get their end markers for later visits.
 - When a point sends an end marker it has stopped serving and emptied its buffer, unless the vehicle has come back.
 
 **Packets**
@@ -93,7 +93,7 @@ The proofs are checked with `Int` payloads. They cover calls that return, and ta
 
 ## What's only tested
 
-- The parts together, through overlapping handovers. On wires that keep order and lose nothing, every pause ends by its marker, and only a counted overflow loses a packet. With timeouts, restarted points, lost, repeated and reordered messages, and late polls and replies, service comes back and the payloads arrive in the order that they were sent.
+- The parts together, through overlapping handovers. On wires that keep order and lose nothing, every pause ends by its marker, and only a counted overflow loses a packet. With room in the buffers, wires that repeat messages lose none. With timeouts, restarted points, lost, repeated and reordered messages, and late polls and replies, service comes back and the payloads arrive in the order that they were sent.
 - That a new point asks the gateway to switch, and asks again after a timeout. That `timeouts` is right, and which of `delivered` and `stale` a packet is counted in.
 - That a vehicle does scan, how often and for which points, and learning which point follows which.
 - The default settings.

@@ -1,7 +1,7 @@
 // Laws about runs of calls. This file is only here for its proofs.
 part proofs/one_point, proofs/one_ready
 
-import ./src/messages { Envelope, Point, Poll, Reply, Visit }
+import ./src/messages { Envelope, Point, Poll, Reply, Request, Visit }
 import ./src/route { Route }
 import ./src/session { Limits, Session }
 import ./src/settings { Dbm, Settings }

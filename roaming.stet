@@ -38,4 +38,5 @@ pub type Poll = messages.Poll
 pub type Reply<T: Owned + Copy> = messages.Reply<T>
 pub type Message<T: Owned + Copy> = messages.Message<T>
 pub type Envelope<T: Owned + Copy> = messages.Envelope<T>
+pub type Request = messages.Request
 pub type Outgoing<T: Owned + Copy> = messages.Outgoing<T>

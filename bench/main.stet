@@ -1,5 +1,5 @@
 // Times the package's three kinds of work, with no simulated radio in the way.
-import roaming { Envelope, Limits, Poll, Route, Session, Vehicle, Visit }
+import roaming { Envelope, Limits, Poll, Request, Route, Session, Vehicle, Visit }
 
 const start = MonotonicTime.distant_past()
 
@@ -19,7 +19,8 @@ fn packets(count: Size) -> Int {
     poll = vehicle.poll() else panic("the vehicle has joined")
     reply = session.answer(poll, now) else panic("it polls this point")
     if vehicle.receive(reply, -60, now) is not none { total += 1 }
-    if session.next_outgoing() is some(:to_gateway(visit)) and route.switch(visit) is some(marker) {
+    if session.next_outgoing() is some(:to_gateway(request))
+        and route.switch(request) is some(marker) {
       session.receive(marker)
     }
 
@@ -56,7 +57,8 @@ fn handovers(count: Size) -> Int {
     visit = Visit { number, point: u16(number % 2) }
     _ = sessions[visit.point].answer(Poll { visit, received: max(route.sent - half, 0) }, start)
     _ = sessions[visit.point].next_outgoing()
-    release: Envelope<Int> = route.switch(visit) else panic("each visit is later than the last")
+    release: Envelope<Int> = route.switch(Request { visit, is_retry: false })
+      else panic("each visit is later than the last")
     for i in 0..half { sessions[visit.point].receive(route.send(i)) }
 
     sessions[release.to.point].receive(release)

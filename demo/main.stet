@@ -10,7 +10,7 @@ fn carry(
 ) {
   while wire.pop_front() is some(outgoing) {
     match take outgoing {
-      :to_gateway(visit) => if route.switch(visit) is some(envelope) {
+      :to_gateway(request) => if route.switch(request) is some(envelope) {
         wire.push_back(:to_point(envelope))
       }
       :to_point(envelope) => {

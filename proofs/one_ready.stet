@@ -10,11 +10,11 @@ pub type Depot {
   // Every envelope that has ever been sent. Any of them may arrive at any time, or never.
   sent: List<Envelope<Int>> = [],
   // The same goes for every request.
-  asked: List<Visit> = [],
+  asked: List<Request> = [],
   // The visits that the gateway has switched to.
   visits: List<Visit> = [],
-  // The gateway's visit when it last answered a second request for one or a point last restarted,
-  // or else 0. Markers promise nothing about the visits before that.
+  // The gateway's visit when it last answered a retry or a point last restarted, or else 0.
+  // Markers promise nothing about the visits before that.
   upset: Size = 0,
   has_restarted: Bool = false,
 }
@@ -29,7 +29,9 @@ pub type Depot {
     }
   }
   claim @upset <= (@route.visit?.number else 0)
-  claim if @is_calm() { @upset == 0 }
+  claim if @is_calm() {
+    @upset == 0 and every request in @asked { not request.is_retry }
+  }
   claim every envelope in @sent { @is_truthful(envelope) }
   claim every session in @sessions { @knows_truly(session) }
 
@@ -100,10 +102,11 @@ pub fn Depot.poll(edit self, point: Point, poll: Poll, now: MonotonicTime) {
 }
 
 pub fn Depot.request(edit self, at: Size) {
-  visit = @asked.get(at) else return
+  request = @asked.get(at) else return
+  visit = request.visit
   is_repeat = visit.number == @route.visit?.number
   if is_repeat and visit != @route.visit { return }  // A vehicle never gives two visits one number.
-  envelope = @route.switch(visit) else return
+  envelope = @route.switch(request) else return
   if is_repeat { @upset = visit.number } else { @visits.push(visit) }
   @sent.push(envelope)
 }
@@ -117,7 +120,7 @@ pub fn Depot.take_outgoing(edit self, point: Point) {
   if point >= @sessions.size { return }
   outgoing = @sessions[point].next_outgoing() else return
   match outgoing {
-    :to_gateway(visit) => @asked.push(visit)
+    :to_gateway(request) => @asked.push(request)
     :to_point(envelope) => @sent.push(envelope)
   }
 }

@@ -26,5 +26,9 @@ pub type Message<T: Owned + Copy> =
 // A message for the access point `to.point`, about the vehicle's visit there.
 pub data Envelope<T: Owned + Copy> { to: Visit, message: Message<T> }
 
-// What an access point sends over the wired network. A visit is for the gateway's `Route.switch`.
-pub type Outgoing<T: Owned + Copy> = to_gateway(Visit) | to_point(Envelope<T>)
+// An access point's request for the vehicle's packets. `is_retry` says that its pause has run out
+// with no end marker, which tells this apart from a first request that the wire repeated.
+pub data Request { visit: Visit, is_retry: Bool }
+
+// What an access point sends over the wired network. A request is for the gateway's `Route.switch`.
+pub type Outgoing<T: Owned + Copy> = to_gateway(Request) | to_point(Envelope<T>)

@@ -1,5 +1,5 @@
 // The gateway's side of a handover.
-import ./messages { Envelope, Packet, Visit }
+import ./messages { Envelope, Packet, Request, Visit }
 
 // What the gateway keeps for one vehicle: where it is, and how many packets it has been sent.
 pub type Route<T: Owned + Copy> { pub readonly visit: Visit?, pub readonly sent: Size }
@@ -29,31 +29,40 @@ pub fn Route.send(edit self, take payload: T) -> Envelope<T> fails NotAttached {
 }
 
 // Handles an access point's request for the vehicle's packets, and returns the message to send.
-// It returns none for a request that a later visit has overtaken.
-pub fn Route.switch(edit self, next: Visit) -> Envelope<T>? {
+// It returns none for a request that a later visit has overtaken, or that the wire has repeated.
+pub fn Route.switch(edit self, request: Request) -> Envelope<T>? {
+  spec asked = request.visit
+
   claim @sent == old @sent
-  claim @visit == if old @visit is some(v) and v.number >= next.number { v } else { next }
+  claim @visit == if old @visit is some(v) and v.number >= asked.number { v } else { asked }
 
   // The old point is always released. The gateway sends a marker itself only for the first visit,
-  // or when it's asked again.
+  // or for a retry.
   claim match result {
-    none => old @visit is some(v) and v.number > next.number
-    some(envelope) => if old @visit is some(v) and v.number != next.number {
-      v.number < next.number
+    none => old @visit is some(v)
+      and (v.number > asked.number or (v.number == asked.number and not request.is_retry))
+    some(envelope) => if old @visit is some(v) and v.number != asked.number {
+      v.number < asked.number
         and envelope.to == v
         and envelope.message is :release(to)
-        and to == next
+        and to == asked
     } else {
-      envelope.to == next and envelope.message is :end_marker
+      (old @visit is none or request.is_retry)
+        and envelope.to == asked
+        and envelope.message is :end_marker
     }
   }
 
+  next = request.visit
   if @visit is some(current) {
     if next.number < current.number { return none }
     if next.number > current.number {
       @visit = next
       return Envelope { to: current, message: :release(next) }
     }
+
+    // The point may still be waiting for forwarded packets, and a marker would overtake them.
+    if not request.is_retry { return none }
   } else {
     @visit = next
   }

@@ -1,27 +1,37 @@
 const first = Visit { number: 1, point: 7 }
 const second = Visit { number: 2, point: 3 }
 
+fn ask(visit: Visit, is_retry: Bool = false) -> Request { Request { visit, is_retry } }
+
 test "nothing can be sent before the vehicle joins, and no number is used up" {
   var route = Route<Text>.new()
   expect route.send("lost") fails NotAttached {}
-  expect route.switch(first) == Envelope { to: first, message: :end_marker }
+  expect route.switch(ask(first)) == Envelope { to: first, message: :end_marker }
   expect route.send("go")
     == Envelope { to: first, message: :packet(Packet { sequence: 1, payload: "go" }) }
 }
 
 test "a switch releases the old point, and the numbering goes on at the new one" {
   var route = Route<Text>.new()
-  _ = route.switch(first)
+  _ = route.switch(ask(first))
   _ = route.send("lift")
-  expect route.switch(second) == Envelope { to: first, message: :release(second) }
+  expect route.switch(ask(second)) == Envelope { to: first, message: :release(second) }
   expect route.send("go")
     == Envelope { to: second, message: :packet(Packet { sequence: 2, payload: "go" }) }
 }
 
-test "a repeated request gets an end marker, and an overtaken one is ignored" {
+test "a retry gets an end marker, and a repeated or overtaken request is ignored" {
   var route = Route<Text>.new()
-  _ = route.switch(first)
-  _ = route.switch(second)
-  expect route.switch(second) == Envelope { to: second, message: :end_marker }
-  expect route.switch(first) is none and route.visit == second
+  _ = route.switch(ask(first))
+  _ = route.switch(ask(second))
+  expect route.switch(ask(second)) is none
+  expect route.switch(ask(second, is_retry: true)) == Envelope { to: second, message: :end_marker }
+  expect route.switch(ask(first, each(false, true))) is none and route.visit == second
+}
+
+test "a retry switches the route if the first request was lost" {
+  var route = Route<Text>.new()
+  _ = route.switch(ask(first))
+  expect route.switch(ask(second, is_retry: true))
+    == Envelope { to: first, message: :release(second) }
 }

@@ -4,7 +4,7 @@
 // gateway releases the old point, which forwards what it still has and then an end marker. That
 // ends the hold.
 import ./buffer { Buffer, Capacity, Counts }
-import ./messages { Envelope, Outgoing, Point, Poll, Reply, Visit }
+import ./messages { Envelope, Outgoing, Point, Poll, Reply, Request, Visit }
 
 pub data Limits {
   capacity: Capacity = 32,     // Queued, held and forwarded packets all share this many places.
@@ -25,7 +25,7 @@ pub type Session<T: Owned + Copy> {
   is_holding: Bool = false,
   // When the session last decided to ask the gateway. During a hold, that's when the hold began.
   asked_at: MonotonicTime = MonotonicTime.distant_past(),
-  owes_request: Bool = false,
+  request: Request? = none,  // One that has yet to be sent.
   release: Release? = none,  // The latest one.
   // The releases whose end markers haven't been sent, oldest first. There's more than one only if
   // the vehicle has come and gone again while the first was waiting for the marker before it.
@@ -54,6 +54,10 @@ pub type Session<T: Owned + Copy> {
     @release is some(latest)
       and owed.ended <= latest.ended
       and owed.next.number <= latest.next.number
+  }
+  claim if @request is some(request) {
+    request.visit == Visit { number: @visit, point: @point }
+      and if request.is_retry { not @is_holding and @timeouts > 0 }
   }
   claim if @is_holding { @marked < @visit }
   claim if not @is_holding and @timeouts == 0 { @marked == @visit }
@@ -131,13 +135,15 @@ pub fn Session.answer(edit self, poll: Poll, now: MonotonicTime) -> Reply<T>? {
   if poll.visit.number > @visit {
     @visit = poll.visit.number
     @is_holding = true
-    @ask_gateway(now)
+    @asked_at = now
+    @request = Request { visit: poll.visit, is_retry: false }
   } else if @marked < @visit and now - @asked_at >= @max_pause {
     if @is_holding { @timeouts += 1 }
     @is_holding = false
 
     // It may be the request that was lost, and then no packet would ever come here.
-    @ask_gateway(now)
+    @asked_at = now
+    @request = Request { visit: poll.visit, is_retry: true }
   }
 
   @buffer.confirm(poll.received)
@@ -146,11 +152,6 @@ pub fn Session.answer(edit self, poll: Poll, now: MonotonicTime) -> Reply<T>? {
   }
 
   Reply { visit: poll.visit, packet: @buffer.packets.first(), has_more: @waiting() > 1 }
-}
-
-fn Session.ask_gateway(edit self, now: MonotonicTime) {
-  @asked_at = now
-  @owes_request = true
 }
 
 // Takes a message from the gateway or from another access point.
@@ -217,10 +218,8 @@ pub fn Session.next_outgoing(edit self) -> Outgoing<T>? {
   claim @is_holding == old @is_holding and @asked_at == old @asked_at
 
   // A request goes out once, so it can't keep the packets and markers behind it from going.
-  claim not @owes_request
-  claim if result is some(:to_gateway(visit)) {
-    old @owes_request and visit == Visit { number: @visit, point: @point }
-  }
+  claim @request is none
+  claim if result is some(:to_gateway(request)) { request == old @request }
 
   // Packets go where the gateway last said that the vehicle went, and each release gets its own
   // marker, in turn.
@@ -240,10 +239,7 @@ pub fn Session.next_outgoing(edit self) -> Outgoing<T>? {
       and if @owed.items().first() is some(oldest) { @marked < oldest.ended }
   }
 
-  if @owes_request {
-    @owes_request = false
-    return :to_gateway(Visit { number: @visit, point: @point })
-  }
+  if @request.take() is some(request) { return :to_gateway(request) }
 
   to = try @release?.next
 

@@ -19,6 +19,10 @@ fn Session.hand_release(edit self, ended: Size) {
   @hand(ended, :release(Visit { number: ended + 1, point: there }))
 }
 
+fn request_for(number: Size, is_retry: Bool = false) -> Outgoing<Int> {
+  :to_gateway(Request { visit: Visit { number, point: here }, is_retry })
+}
+
 fn onward(number: Size, message: Message<Int>) -> Outgoing<Int> {
   :to_point(Envelope { to: Visit { number, point: there }, message })
 }
@@ -39,7 +43,7 @@ fn Session.drain(edit self) -> List<Outgoing<T>> {
 fn joined(number: Size) -> Session<Int> {
   var session = Session<Int>.new(here)
   _ = session.offer(poll(number, 0))
-  expect session.drain() == [:to_gateway(Visit { number, point: here })]
+  expect session.drain() == [request_for(number)]
   session
 }
 
@@ -102,7 +106,7 @@ test "the gateway is asked again until a marker comes" {
   var session = joined(2)
   for (elapsed, requests) in [(49ms, 0), (50ms, 1), (99ms, 0), (100ms, 1)] {
     _ = session.offer(poll(2, 0), elapsed)
-    expect session.drain().size == requests
+    expect session.drain() == List.filled(requests, request_for(2, is_retry: true))
   }
 
   session.hand(2, :end_marker)
@@ -124,7 +128,7 @@ test "a point that's left twice sends both markers, even if only the later one r
   session.hand_release(2)
   _ = session.offer(poll(4, 0))
   session.hand_release(4)
-  expect session.drain() == [:to_gateway(Visit { number: 4, point: here })]
+  expect session.drain() == [request_for(4)]
   session.hand(4, :end_marker)
   expect session.drain() == [onward(3, :end_marker), onward(5, :end_marker)]
 }
@@ -134,7 +138,7 @@ test "once packets come for the vehicle's return, they stay, and only the marker
   _ = session.offer(poll(3, 0))
   session.hand(3, packet(2))
   session.hand_release(1)
-  expect session.drain() == [:to_gateway(Visit { number: 3, point: here }), onward(2, :end_marker)]
+  expect session.drain() == [request_for(3), onward(2, :end_marker)]
   session.hand(3, :end_marker)
   expect session.offer(poll(3, 0)) == 1
 }

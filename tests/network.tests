@@ -100,7 +100,7 @@ fn InFlight.to(self) -> Point? {
 
 fn Network.deliver(edit self, at: Int) {
   match take @wires.remove(at).outgoing {
-    :to_gateway(visit) => if @route.switch(visit) is some(envelope) {
+    :to_gateway(request) => if @route.switch(request) is some(envelope) {
       @wires.push(InFlight { from: none, outgoing: :to_point(envelope) })
     }
     :to_point(envelope) => {
@@ -225,6 +225,21 @@ test "a request that the wire repeats doesn't end the pause, or cost a packet" {
   network.empty_wires()
   for _ in 0..2 { network.poll() }
   expect network.delivered == [1, 2]
+}
+
+// Its request looks like a repeat of the one from before the restart, and only a retry is answered.
+test "a point that restarts in the middle of a visit serves again after one pause" {
+  var network = Network.new(8)
+  network.sessions[0] = Session<Int>.new(0, network.limits)
+  for step in [Step.poll, :send, :deliver_all, :poll] { network.run(step) }
+  expect network.delivered == []
+
+  network.now += max_pause
+  network.run(:poll)
+  expect network.delivered == [1] and network.sessions[0].timeouts == 1
+
+  for step in [Step.deliver_all, :join(1), :deliver_all] { network.run(step) }
+  expect network.sessions[1].is_serving()
 }
 
 test "a reply that comes after its visit is over is ignored, and its packet is forwarded" {

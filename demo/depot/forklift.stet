@@ -65,7 +65,7 @@ fn Shift.send(edit self) {
 fn Shift.carry(edit self) {
   for _ in 0..@wire.size {
     match @wire.remove(0) {
-      :to_gateway(visit) => if @route.switch(visit) is some(envelope) {
+      :to_gateway(request) => if @route.switch(request) is some(envelope) {
         @wire.push_back(:to_point(envelope))
       }
       :to_point(envelope) => {
