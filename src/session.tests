@@ -62,6 +62,13 @@ test "a packet is offered until it's confirmed" {
   expect session.offer(poll(1, 2)) == 0 and session.counts().delivered == 2
 }
 
+test "a late copy of a delivered packet isn't counted as another delivery" {
+  var session = serving([1])
+  _ = session.offer(poll(1, 1))
+  session.hand(1, packet(1))
+  expect session.counts() == Counts { arrived: 2, delivered: 1, stale: 1 }
+}
+
 test "the new point holds fresh packets back until the end marker" {
   var session = joined(2)
   session.hand(2, packet(3))
