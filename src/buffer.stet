@@ -23,6 +23,7 @@ pub type Buffer<T: Owned + Copy> {
   claim @packets.size <= @capacity
   claim @counts.arrived
     == @packets.size + @counts.delivered + @counts.forwarded + @counts.overflowed + @counts.stale
+  claim @counts.delivered <= @confirmed
   claim is_in_order(@packets.items(), @confirmed)
 
 spec fn is_in_order<T: Owned + Copy>(packets: [Packet<T>], confirmed: Int) -> Bool {

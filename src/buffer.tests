@@ -30,6 +30,7 @@ type Step = add(Small) | confirm(Small) | forward
 
 test "it agrees with a plain list" (capacity: Small, steps: List<Step>) {
   var buffer = Buffer<Int>.new(capacity), kept = List<Int>(), confirmed = 0, counts = Counts {}
+  var delivered = Set<Int>()
   for step in steps {
     match step {
       :add(sequence) => {
@@ -49,8 +50,16 @@ test "it agrees with a plain list" (capacity: Small, steps: List<Step>) {
       }
     }
 
-    counts.delivered += kept.count(sequence => sequence == confirmed)
-    counts.stale += kept.count(sequence => sequence < confirmed)
+    // However many copies of a packet come, the vehicle has had it once.
+    for sequence in kept.filter(sequence => sequence <= confirmed) {
+      if sequence < confirmed or delivered.has(sequence) {
+        counts.stale += 1
+      } else {
+        delivered.add(sequence)
+      }
+    }
+
+    counts.delivered = delivered.size
     kept.retain(sequence => sequence > confirmed)
     if kept.size > capacity {
       _ = kept.pop()
