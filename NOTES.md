@@ -24,6 +24,7 @@
 - After a lost link, the vehicle joins the strongest point heard since the silence began. If there's none, it goes on polling the old one.
 - A lead starts again after a dip below the margin, a scan that hears nothing, a gap of over `forget_after`, or a handover. A tie is never a lead.
 - A full buffer drops the packet that arrives, whether it's fresh or forwarded.
+- Each point counts for itself, and counts a packet as delivered once at most. If the wire repeats a packet and the copies end at two points, both may count it.
 - A new point that gets no end marker asks the gateway again every `max_pause`, for as long as it's polled.
 - The gateway answers such a retry with an end marker, and ignores a copy of the first request. So a point that restarts in the middle of a visit pauses for all of `max_pause`, and counts a timeout.
 - Each release gets its own end marker. A point that's left several times before its own marker comes keeps a few bytes for each, outside its buffer, until one does.

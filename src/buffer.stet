@@ -18,12 +18,14 @@ pub type Buffer<T: Owned + Copy> {
   pub readonly packets: Deque<Packet<T>>,
   // The last packet that the vehicle has confirmed.
   pub readonly confirmed: Size = 0,
+  // The last packet that was counted as delivered here.
+  last_delivered: Size = 0,
   pub readonly counts: Counts = Counts {},
 }
   claim @packets.size <= @capacity
   claim @counts.arrived
     == @packets.size + @counts.delivered + @counts.forwarded + @counts.overflowed + @counts.stale
-  claim @counts.delivered <= @confirmed
+  claim @counts.delivered <= @last_delivered <= @confirmed
   claim is_in_order(@packets.items(), @confirmed)
 
 spec fn is_in_order<T: Owned + Copy>(packets: [Packet<T>], confirmed: Int) -> Bool {
@@ -79,10 +81,11 @@ pub fn Buffer.add(edit self, take packet: Packet<T>) {
   while at > 0 and @packets[at - 1].sequence > packet.sequence { at -= 1 }
 
   @counts.arrived += 1
-  if packet.sequence == @confirmed {
+  if packet.sequence == @confirmed and @last_delivered < @confirmed {
     // The old point delivered it, and the vehicle left before saying so.
     @counts.delivered += 1
-  } else if packet.sequence < @confirmed
+    @last_delivered = @confirmed
+  } else if packet.sequence <= @confirmed
       or (at > 0 and @packets[at - 1].sequence == packet.sequence) {
     @counts.stale += 1
   } else if @packets.size == @capacity {
@@ -99,8 +102,14 @@ pub fn Buffer.confirm(edit self, received: Size) {
   claim @confirmed == max(old @confirmed, received)
   claim @has_let_go(old self, received)
 
-  while @packets.size > 0 and @packets[0].sequence <= received {
-    if @packets[0].sequence == received { @counts.delivered += 1 } else { @counts.stale += 1 }
+  while @packets.size > 0 and @packets[0].sequence < received {
+    @counts.stale += 1
+    @packets.pop_front()
+  }
+
+  if @packets.size > 0 and @packets[0].sequence == received {
+    @counts.delivered += 1
+    @last_delivered = received
     @packets.pop_front()
   }
 
