@@ -79,6 +79,7 @@ On one core, bench/main.stet measured about 26 ns to take a packet from the gate
 **Packets**
 - The gateway numbers packets one after another, and a vehicle takes them only in rising order, so none comes twice. `missed` is exactly the numbers that it skipped.
 - A buffer never holds more than its capacity. Every packet that reaches it is waiting there or is in one of the counts, and `overflowed` counts exactly the new packets that found it full. One that's been kept leaves only by being forwarded, or once the vehicle has it or a later one.
+- A new point asks the gateway to switch, and asks again every `max_pause` that it's polled until its end marker comes. `timeouts` counts exactly the pauses that ended without one.
 - When the gateway switches, it releases the old point. That point forwards all that it has, unless the vehicle has come back. It sends an end marker for each release that it gets in order, as soon as it has had its own.
 - A pause ends at its end marker, or else at the first poll that comes `max_pause` or more after it began. From then on, a poll is offered the oldest packet in the buffer.
 - A reply says `has_more` exactly when the point is pausing or has another packet waiting. After such a reply the vehicle doesn't scan until it has had another, or a poll has gone unanswered.
@@ -94,7 +95,7 @@ The proofs are checked with `Int` payloads. They cover calls that return, and ta
 ## What's only tested
 
 - The parts together, through overlapping handovers. On wires that keep order and lose nothing, every pause ends by its marker, and only a counted overflow loses a packet. With room in the buffers, wires that repeat messages lose none. With timeouts, restarted points, lost, repeated and reordered messages, and late polls and replies, service comes back and the payloads arrive in the order that they were sent.
-- That a new point asks the gateway to switch, and asks again after a timeout. That `timeouts` is right, and which of `delivered` and `stale` a packet is counted in.
+- Which of `delivered` and `stale` a packet is counted in.
 - That a vehicle does scan, how often and for which points, and learning which point follows which.
 - The default settings.
 

@@ -64,6 +64,7 @@ pub spec fn Buffer.has_let_go(self, was: Buffer<T>, received: Int) -> Bool {
 // All of the buffer's memory is set aside here.
 pub fn Buffer.new(capacity: Capacity) -> Buffer<T> {
   claim result.capacity == capacity and result.packets.size == 0 and result.counts == Counts {}
+  claim result.confirmed == 0
 
   var packets = Deque<Packet<T>>()
   packets.reserve(capacity)

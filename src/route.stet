@@ -10,7 +10,11 @@ NotAttached is Shown {
   fn text(self) -> Text { "the vehicle hasn't joined an access point yet" }
 }
 
-pub fn Route.new() -> Route<T> { Route { visit: none, sent: 0 } }
+pub fn Route.new() -> Route<T> {
+  claim result.visit is none and result.sent == 0
+
+  Route { visit: none, sent: 0 }
+}
 
 // Numbers a packet, and addresses it to the vehicle's access point.
 pub fn Route.send(edit self, take payload: T) -> Envelope<T> fails NotAttached {

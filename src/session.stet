@@ -38,7 +38,11 @@ pub type Session<T: Owned + Copy> {
       and @max_pause == old @max_pause
       and @buffer.capacity == old @buffer.capacity
   }
-  claim every pub method except [answer] { @buffer.confirmed == old @buffer.confirmed }
+  claim every pub method except [answer] {
+    @buffer.confirmed == old @buffer.confirmed
+      and @visit == old @visit
+      and @timeouts == old @timeouts
+  }
   claim every pub method except [next_outgoing] {
     @buffer.counts.forwarded == old @buffer.counts.forwarded
   }
@@ -46,7 +50,10 @@ pub type Session<T: Owned + Copy> {
     @buffer.counts.arrived == old @buffer.counts.arrived
       and @buffer.counts.overflowed == old @buffer.counts.overflowed
   }
-  claim every pub method except [receive] { @release == old @release }
+  claim every pub method except [receive] {
+    @release == old @release and @routed == old @routed and @marked == old @marked
+  }
+  claim every pub method except [answer, next_outgoing] { @request == old @request }
   claim every pub method except [receive, next_outgoing] { @owed.items() == (old @owed).items() }
   claim @marked <= @visit
   claim if @release is some(release) { release.ended < release.next.number }
@@ -64,6 +71,8 @@ pub type Session<T: Owned + Copy> {
 
 pub fn Session.new(point: Point, limits: Limits = Limits {}) -> Session<T> {
   claim result.buffer.capacity == limits.capacity and result.max_pause == limits.max_pause
+  claim result.buffer.confirmed == 0 and result.buffer.counts == Counts {}
+  claim result.visit == 0 and result.routed == 0 and result.timeouts == 0 and result.release is none
 
   Session { point, max_pause: limits.max_pause, buffer: Buffer<T>.new(limits.capacity) }
 }
@@ -87,6 +96,8 @@ fn Session.accepts(self, visit: Visit) -> Bool {
 // a poll confirms it.
 pub fn Session.answer(edit self, poll: Poll, now: MonotonicTime) -> Reply<T>? {
   spec is_new_visit = poll.visit.number > old @visit
+  spec is_overdue =
+    not is_new_visit and old @marked < old @visit and now - old @asked_at >= old @max_pause
 
   // Only the point that was polled answers, and not once it has been told that the visit is over.
   claim (result is not none)
@@ -100,8 +111,16 @@ pub fn Session.answer(edit self, poll: Poll, now: MonotonicTime) -> Reply<T>? {
     @is_holding == (is_new_visit or (old @is_holding and now - old @asked_at < @max_pause))
   }
 
-  claim if result is not none and @is_holding {
-    @asked_at == if is_new_visit { now } else { old @asked_at }
+  // The gateway is asked at the start of a visit, and again each time that its marker is overdue.
+  // A pause that ends with no marker is one timeout, and nothing else is.
+  claim if result is not none {
+    @visit == poll.visit.number
+      and @timeouts == old @timeouts + (if old @is_holding and is_overdue { 1 } else { 0 })
+      and if is_new_visit or is_overdue {
+        @asked_at == now and @request == Request { visit: poll.visit, is_retry: is_overdue }
+      } else {
+        @asked_at == old @asked_at and @request == old @request
+      }
   }
 
   // Outside a pause, the vehicle is offered the oldest packet that it hasn't had.
@@ -171,6 +190,16 @@ pub fn Session.receive(edit self, take envelope: Envelope<T>) {
     identical(@buffer, old @buffer)
   }
 
+  // The vehicle only counts as back once a message has come for that visit, and a marker counts for
+  // any visit that has begun here.
+  claim @routed == max(old @routed, old envelope.to.number)
+  claim @marked
+    == if old envelope.message is :end_marker and old envelope.to.number <= @visit {
+      max(old @marked, old envelope.to.number)
+    } else {
+      old @marked
+    }
+
   // Each new release is owed a marker, and doesn't displace one that's owed already.
   claim if old envelope.message is :release(next)
       and (old @release?.next.number else 1) <= old envelope.to.number < next.number {
@@ -219,7 +248,7 @@ pub fn Session.next_outgoing(edit self) -> Outgoing<T>? {
 
   // A request goes out once, so it can't keep the packets and markers behind it from going.
   claim @request is none
-  claim if result is some(:to_gateway(request)) { request == old @request }
+  claim old @request == if result is some(:to_gateway(request)) { request } else { none }
 
   // Packets go where the gateway last said that the vehicle went, and each release gets its own
   // marker, in turn.
