@@ -212,6 +212,15 @@ pub fn Vehicle.roam(edit self, now: MonotonicTime) -> ignorable Handover? {
       or any was in old @signals.neighbors { track.is_same_signal(was) }
   }
 
+  // Nor does it forget one.
+  claim every was in old @signals.neighbors {
+    was.point == @visit()?.point or any track in @signals.neighbors { track.is_same_signal(was) }
+  }
+
+  claim if result is not none and old @signals.serving is some(left) {
+    any track in @signals.neighbors { track.is_same_signal(left) }
+  }
+
   from = @signals.serving?.point
   reason: Reason = if from is none {
     :first_link
