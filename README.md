@@ -48,13 +48,13 @@ A handover takes three wired hops. The new point hears a poll, holds fresh packe
 |-|-|-|
 | `Settings.margin_db`, `dwell` | 6 dB, 500 ms | How much better another point has to be, and for how long |
 | `Settings.smoothing` | 200 ms | Roughly how far back the smoothed signal looks |
-| `Settings.lost_after` | 60 ms | How long polls go unanswered before a link counts as lost |
+| `Settings.lost_after` | 60 ms | How long polls go unanswered before a link counts as lost. Make it span several polls, or two unlucky ones are enough. |
 | `Settings.scan_interval` | 20 ms | The least time between scans, while polls are answered |
-| `Settings.forget_after` | 500 ms | How long an unheard neighbor is remembered. Keep it above 8 scan intervals. |
+| `Settings.forget_after` | 500 ms | How long an unheard neighbor is remembered. Keep it above the time that 8 scans really take, which is more than 8 scan intervals on a slow or busy radio. |
 | `Limits.capacity` | 32 packets | A session's buffer, which is set aside when it's made |
 | `Limits.max_pause` | 50 ms | How long fresh packets may be held back |
 
-Only packets to the vehicle are handled, and messages are trusted, so authenticate them below this layer. An access point may restart alone. If the vehicle or the gateway restarts, make all of that vehicle's parts anew.
+Only packets to the vehicle are handled, and messages are trusted, so authenticate them below this layer. An access point may restart alone. If the vehicle or the gateway restarts, make all of that vehicle's parts anew, and drop its messages that are still on their way. Nothing detects it if you don't, and packets are lost.
 
 ## A simulated depot
 
@@ -79,13 +79,13 @@ On one core, bench/main.stet measured about 26 ns to take a packet from the gate
 **Packets**
 - The gateway numbers packets one after another, and a vehicle takes them only in rising order, so none comes twice. `missed` is exactly the numbers that it skipped.
 - A buffer never holds more than its capacity. Every packet that reaches it is waiting there or is in one of the counts, and `overflowed` counts exactly the new packets that found it full. One that's been kept leaves only by being forwarded, or once the vehicle has it or a later one.
-- A new point asks the gateway to switch, and asks again every `max_pause` that it's polled until its end marker comes. `timeouts` counts exactly the pauses that ended without one.
+- A new point asks the gateway to switch. Until its end marker comes, it asks again at each poll that's `max_pause` or more after it last asked. `timeouts` counts exactly the pauses that such a poll ended.
 - When the gateway switches, it releases the old point. That point forwards all that it has, unless the vehicle has come back. It sends an end marker for each release that it gets in order, as soon as it has had its own.
 - A pause ends at its end marker, or else at the first poll that comes `max_pause` or more after it began. From then on, a poll is offered the oldest packet in the buffer.
 - A reply says `has_more` exactly when the point is pausing or has another packet waiting. After such a reply the vehicle doesn't scan until it has had another, or a poll has gone unanswered.
 
 **Roaming**
-- Every reply of the current visit and every scan that hears a point is a reading, however weak. It moves that point's smoothed signal toward it, by the time since the last reading as a share of `smoothing`, and at most all the way. A point that's new or has been forgotten starts at its reading.
+- Every reply of the current visit and every scan that hears a point is a reading, however weak. It moves that point's smoothed signal toward it, by the time since the last reading as a share of `smoothing`, and at most all the way. A point that's new or has been forgotten starts at its reading. A handover keeps every signal as it was.
 - A link works from its handover on, except while the polls since its last reply have gone unanswered for `lost_after`. An empty reply counts, and one from an earlier visit doesn't.
 - A working link is left only for a point whose smoothed signal is better by the margin, and never within `dwell` of a moment when it wasn't. A lost link is left only for a point that has been heard since the silence began.
 - `roam` does move when a point that was heard within `forget_after` has earned it, and takes the strongest such point.

@@ -15,9 +15,11 @@ pub data Settings {
   // Roughly how far back the smoothed signal looks. With 0s, readings are used as they come.
   smoothing: Smoothing = 200ms,
   // A neighbor that goes unheard for longer than this is forgotten, along with its lead. A
-  // shortlisted point gets at least one scan in eight, so keep this above 8 * `scan_interval`.
+  // shortlisted point gets at least one scan in eight, so keep this above the time that eight
+  // scans really take. On a slow or busy radio, that's more than 8 * `scan_interval`.
   forget_after: Wait = 500ms,
-  // A link stops counting as working once every poll for this long has gone unanswered.
+  // A link stops counting as working once every poll for this long has gone unanswered. Make it
+  // span several polls, or two unlucky ones are enough.
   lost_after: Wait = 60ms,
   // The least time between scans, while polls are being answered.
   scan_interval: Wait = 20ms,

@@ -49,7 +49,8 @@ pub fn Vehicle.visit(self) -> Visit? {
 }
 
 // Whether the vehicle has a link that hasn't been silent for `lost_after`. Silence is measured
-// between polls, so a vehicle that stops polling for a while doesn't lose its link.
+// between polls, so a break in polling doesn't lose the link unless the polls on both sides of it
+// go unanswered.
 pub fn Vehicle.has_working_link(self) -> Bool {
   @signals.serving is not none
     and not (@silence is some(run) and run.last - run.first >= @signals.settings.lost_after)
