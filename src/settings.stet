@@ -21,6 +21,10 @@ pub data Settings {
   // A link stops counting as working once every poll for this long has gone unanswered. Make it
   // span several polls, or two unlucky ones are enough.
   lost_after: Wait = 60ms,
+  // A visit has failed if it brought no new packet, and is left as a lost link whose silence began
+  // less than `trial` after the vehicle joined. That point is then avoided for `avoid_for`.
+  trial: Wait = 1s,
+  avoid_for: Wait = 30s,
   // The least time between scans, while polls are being answered.
   scan_interval: Wait = 20ms,
 }

@@ -116,3 +116,27 @@ test "a loud point that ignores polls doesn't hide a better one among 50" {
   site.run_until(9s)
   expect site.visits() == [0, 1, 0, 2] and site.moves[3].reason is :better_signal
 }
+
+type Strength = Dbm where -90 <= it <= -40
+type Others = List<(Strength, Health)> where it.size <= 4
+
+test "beside a point that works, no others keep a vehicle from its packets" (
+  level: Strength,
+  others: Others,
+) {
+  masts = [Mast { level }] + others.map(((strength, health)) => Mast { level: strength, health })
+  var site = Site.new(masts)
+  for seconds in [2, 4, 6] {
+    before = site.delivered
+    site.run_until(1s * seconds)
+    expect site.delivered > before
+  }
+
+  // By now each of them has been found out, and the vehicle gets every packet that's sent.
+  (visits, delivered) = (site.visits(), site.delivered)
+  site.run_until(8s)
+  expect site.visits() == visits and site.delivered == delivered + 200
+  expect visits.all(
+    point => visits.count(other => other == point) == 1 or masts[point].health is :works
+  )
+}
