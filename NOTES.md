@@ -1,7 +1,6 @@
 # Notes
 
 ## Open questions
-- **Should a point that's heard but doesn't answer be avoided for a while?** Here it isn't, since only signals choose a point. One such point that's better by the margin draws the vehicle off a working link about 100 times a minute. With two, the vehicle goes back and forth between them and gets no packets at all, though a weaker point works. Avoiding them would take a new setting, and an exception to "the strongest point".
 - **What is a working link?** SPEC.md doesn't say. Here it's one that answers polls, however weakly. It stops working when its polls have gone unanswered for `lost_after`, and may then be left with no margin and no wait. That has two costs:
   - A point whose wire is cut still answers, so the vehicle stays there and gets nothing. The point could keep quiet while its retries go unanswered.
   - If polls are `lost_after` or more apart, two missed ones lose the link, however strong it is. A least number of missed polls could be required too.
@@ -16,16 +15,18 @@
 3. No packet vanishes at an access point. Each is delivered, forwarded, still waiting, or counted as dropped.
 4. An access point never keeps more of a vehicle's packets than its buffer allows.
 5. A handover never holds packets back for longer than the set pause, even if the old point is dead.
-6. A working link is left only for one that has stayed better by the set margin.
+6. A working link is left only for one that has stayed better by the set margin, and isn't avoided.
+7. Avoiding points never leaves a vehicle on a lost link when there's a point that it may choose.
 
 ## Other rules
 - Any reply of the current visit ends a silence and is a reading, even an empty or a weak one. A reply from an earlier visit is ignored.
 - A moment is idle if the last reply said that nothing more was waiting, or the last poll went unanswered. So a vehicle whose link is always busy and never drops a poll doesn't scan.
 - There's a poll between any two scans, except before the vehicle has its first point. A new point is polled before anything is scanned.
-- Scans alternate between a sweep of all points and a shortlist: the strongest neighbor, and the three that most often follow the current point.
+- Scans alternate between a sweep of all points and a shortlist: the strongest neighbor that isn't avoided, and the three that most often follow the current point.
 - Each vehicle learns for itself, from handovers whose new point answered, and recent ones count for more. Learning only steers scans, and never lowers the margin.
 - A vehicle with no point yet joins the strongest that it has heard, without waiting to hear the rest.
-- After a lost link, the vehicle joins the strongest point heard since the silence began. If there's none, it goes on polling the old one.
+- After a lost link, the vehicle joins the strongest point heard since the silence began that isn't avoided. If they're all avoided, it joins the one whose latest failure came first. If none was heard, it goes on polling the old one.
+- An avoided point's signal and lead are still tracked, so the vehicle may move there the moment that `avoid_for` runs out. It's still swept, and still scanned as a follower. Going unheard doesn't end the avoiding.
 - A lead starts again after a dip below the margin, a scan that hears nothing, a gap of over `forget_after`, or a handover. A tie is never a lead.
 - A full buffer drops the packet that arrives, whether it's fresh or forwarded.
 - Each point counts for itself, and counts a packet as delivered once at most. If the wire repeats a packet and the copies end at two points, both may count it.

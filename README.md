@@ -49,6 +49,8 @@ A handover takes three wired hops. The new point hears a poll, holds fresh packe
 | `Settings.margin_db`, `dwell` | 6 dB, 500 ms | How much better another point has to be, and for how long |
 | `Settings.smoothing` | 200 ms | Roughly how far back the smoothed signal looks |
 | `Settings.lost_after` | 60 ms | How long polls go unanswered before a link counts as lost. Make it span several polls, or two unlucky ones are enough. |
+| `Settings.trial` | 1 s | A visit has failed if it brought no new packet, and is left as a lost link whose silence began less than this long after joining |
+| `Settings.avoid_for` | 30 s | How long a point is avoided after a failed visit, unless the vehicle joins it again. With 0 s, nothing is avoided. |
 | `Settings.scan_interval` | 20 ms | The least time between scans, while polls are answered |
 | `Settings.forget_after` | 500 ms | How long an unheard neighbor is remembered. Keep it above the time that 8 scans really take, which is more than 8 scan intervals on a slow or busy radio. |
 | `Limits.capacity` | 32 packets | A session's buffer, which is set aside when it's made |
@@ -64,7 +66,7 @@ Ten forklifts drive for ten minutes among 15 stacks and 12 masts, and each is se
 
                handovers  bounces  forced  delivered  forwarded  overflowed  missed  reordered  worst delay
     defaults         324        0     198    599,988      1,426           0       0          0        124ms
-    no margin     16,954   10,341      16    599,988     13,716           0       0          0         72ms
+    no margin     16,953   10,325      15    599,988     13,844           0       0          0         72ms
     4 places         339        0     198    599,306        912         682     682          0        146ms
 
 On one core, bench/main.stet measured about 26 ns to take a packet from the gateway to the vehicle, and 0.7 µs for a handover that fills the buffer. A handover's cost can grow with the square of `capacity`, which is meant to be small.
@@ -88,13 +90,15 @@ On one core, bench/main.stet measured about 26 ns to take a packet from the gate
 - Every reply of the current visit and every scan that hears a point is a reading, however weak. It moves that point's smoothed signal toward it, by the time since the last reading as a share of `smoothing`, and at most all the way. A point that's new or has been forgotten starts at its reading. A handover keeps every signal as it was.
 - A link works from its handover on, except while the polls since its last reply have gone unanswered for `lost_after`. An empty reply counts, and one from an earlier visit doesn't.
 - A working link is left only for a point whose smoothed signal is better by the margin, and never within `dwell` of a moment when it wasn't. A lost link is left only for a point that has been heard since the silence began.
-- `roam` does move when a point that was heard within `forget_after` has earned it, and takes the strongest such point.
+- A point is avoided exactly when its latest visit failed, and was left less than `avoid_for` ago. A working link is never left for an avoided point.
+- `roam` does move when a point that was heard within `forget_after` has earned it, and takes the strongest such point that isn't avoided. If the link is lost and they're all avoided, it still moves, to the one that failed first.
 
 The proofs are checked with `Int` payloads. They cover calls that return, and take the times, readings and unanswered polls that you report as true. The laws about many calls are in [proved.stet](proved.stet) and [proofs/](proofs).
 
 ## What's only tested
 
 - The parts together, through overlapping handovers. On wires that keep order and lose nothing, every pause ends by its marker, and only a counted overflow loses a packet. With room in the buffers, wires that repeat messages lose none. With timeouts, restarted points, lost, repeated and reordered messages, and late polls and replies, service comes back and the payloads arrive in the order that they were sent.
+- That a vehicle settles at a point that works, and gets its packets, beside others that ignore polls.
 - Which of `delivered` and `stale` a packet is counted in.
 - That a vehicle does scan, how often and for which points, and learning which point follows which.
 - The default settings.

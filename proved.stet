@@ -52,7 +52,7 @@ pub fn link_follows_polls(
   var vehicle = Vehicle.new(points, settings)
   var visit: Visit? = none, unanswered = List<MonotonicTime>()
   for (call, now) in calls {
-    invariant vehicle.lost_after() == settings.lost_after and vehicle.visit() == visit
+    invariant vehicle.settings() == settings and vehicle.visit() == visit
     invariant vehicle.is_silent_at(unanswered)
 
     match call {

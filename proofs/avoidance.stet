@@ -15,6 +15,10 @@ pub fn returns_too_soon(
   var joined_at: MonotonicTime? = none, silent_since: MonotonicTime? = none, has_packet = false
   var failed_at: MonotonicTime? = none
   for (call, now) in calls {
+    // The vehicle knows of exactly the failures that the caller has seen, so it avoids no others.
+    invariant vehicle.settings() == settings and vehicle.failed_at(point) == failed_at
+    invariant vehicle.is_timing(if has_packet { none } else { joined_at }, silent_since)
+
     match call {
       :receive(reply, reading) => {
         if vehicle.receive(reply, reading, now) is not none { has_packet = true }

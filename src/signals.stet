@@ -1,6 +1,6 @@
 // Smooths a vehicle's signal readings, and times how long each neighbor has been ahead of the
 // point that serves it. Only points that were heard lately are kept, so the work for a reading
-// doesn't grow with the depot.
+// doesn't grow with the depot. It also remembers where visits have failed, to avoid those points.
 import ./messages { Point }
 import ./settings { Dbm, Settings, Smoothing }
 
@@ -20,10 +20,16 @@ pub spec fn Track.is_same_signal(self, other: Track) -> Bool {
   @point == other.point and @level == other.level and @heard_at == other.heard_at
 }
 
+// A visit that failed. Its number says which of two failures came first, even at the same moment.
+pub data Failure { visit: Size, left_at: MonotonicTime }
+
 pub type Signals {
   pub readonly settings: Settings,
   pub readonly serving: Track? = none,
   pub readonly neighbors: List<Track> = [],
+  // The points whose latest visit failed. This is kept apart from the tracks, since a point is
+  // still avoided after it has been forgotten.
+  pub readonly failures: Map<Point, Failure> = Map(),
 }
   // A lead is only being timed while it's really there.
   claim every track in @neighbors {
@@ -156,6 +162,7 @@ fn is_ahead(level: Level, serving: Level, margin_db: u8) -> Bool {
 
 pub fn Signals.hear(edit self, point: Point, reading: Dbm, now: MonotonicTime) {
   claim @settings == old @settings and @serving?.point == old @serving?.point
+  claim identical(@failures, old @failures)
   claim every track in @neighbors { is_lead_genuine(track, old @neighbors, now) }
   claim if point == @serving?.point {
     @has_heard_serving(old self, reading, now)
@@ -192,35 +199,76 @@ fn Signals.updated(self, track: Track, reading: Dbm, now: MonotonicTime) -> Trac
 // Drops a neighbor that a scan couldn't hear.
 pub fn Signals.forget(edit self, point: Point) { @neighbors.retain(track => track.point != point) }
 
+pub fn Signals.note_failure(edit self, point: Point, failure: Failure) {
+  @failures[point] = failure
+}
+
+fn Signals.is_avoided(self, point: Point, now: MonotonicTime) -> Bool {
+  @failures.get(point) is some(failure) and now - failure.left_at < @settings.avoid_for
+}
+
 // Makes a neighbor the serving point. Every lead was over the old one, so they all start again.
 pub fn Signals.serve_from(edit self, next: Track) {
   proved require next.point != @serving?.point
+  claim @settings == old @settings and @serving == Track { ..next, ahead_since: none }
+  claim every point: Point {
+    @failures.get(point) == if point == next.point { none } else { (old @failures).get(point) }
+  }
+
+  // The other signals stay as they were.
+  claim every track in @neighbors {
+    track.ahead_since is none
+      and ((old @serving is some(left) and track.is_same_signal(left))
+        or any was in old @neighbors { track.is_same_signal(was) })
+  }
+
+  claim every was in old @neighbors {
+    was.point == next.point or any track in @neighbors { track.is_same_signal(was) }
+  }
+
+  claim if old @serving is some(left) {
+    any track in @neighbors { track.is_same_signal(left) }
+  }
 
   @forget(next.point)
+  _ = @failures.swap_remove(next.point)
   if @serving is some(left) { @neighbors.push(left) }
   @serving = Track { ..next, ahead_since: none }
   for edit track in @neighbors { track.ahead_since = none }
 }
 
-// The strongest neighbor that has stayed ahead for the whole dwell time. The lead is measured
-// between readings, so a point can't win by being heard once and then waited for.
+// The strongest neighbor that has stayed ahead for the whole dwell time, and isn't avoided. The
+// lead is measured between readings, so a point can't win by being heard once and then waited for.
 pub fn Signals.challenger(self, now: MonotonicTime) -> Track? {
   @strongest_where(track => {
     track.ahead_since is some(since)
       and track.heard_at - since >= @settings.dwell
       and now - track.heard_at <= @settings.forget_after
+      and not @is_avoided(track.point, now)
   })
 }
 
-// The strongest neighbor whose last reading is at most this old.
+// The strongest neighbor whose last reading is at most this old, and that isn't avoided.
 pub fn Signals.strongest(self, max_age: Duration, now: MonotonicTime) -> Track? {
-  @strongest_where(track => now - track.heard_at <= max_age)
+  @strongest_where(track => now - track.heard_at <= max_age and not @is_avoided(track.point, now))
 }
 
-fn Signals.strongest_where(self, is_wanted: fn(Track) -> Bool) -> Track? {
+// Of the neighbors whose last reading is at most this old, the one whose failure came first.
+pub fn Signals.first_to_fail(self, max_age: Duration, now: MonotonicTime) -> Track? {
+  @neighbors
+    .filter(track => now - track.heard_at <= max_age and @failures.has(track.point))
+    .min_by(track => @failures[track.point].visit)
+}
+
+fn Signals.strongest_where(self, is_wanted: pure fn(Track) -> Bool) -> Track? {
+  claim if result is some(chosen) { @neighbors.has(chosen) and is_wanted(chosen) }
+  claim every track in @neighbors {
+    if is_wanted(track) { result is some(chosen) and track.level <= chosen.level }
+  }
+
   var best: Track? = none
   for track in @neighbors {
-    if is_wanted(track) and not (best is some(other) and other.level >= track.level) {
+    if not (best is some(other) and other.level >= track.level) and is_wanted(track) {
       best = track
     }
   }

@@ -4,7 +4,7 @@ import ./followers { Followers }
 import ./messages { Packet, Point, Poll, Reply, Visit }
 import ./scanner { Scanner }
 import ./settings { Dbm, Settings }
-import ./signals { Signals, Track }
+import ./signals { Failure, Signals, Track }
 
 pub type Reason = first_link | better_signal | link_lost
 
@@ -22,6 +22,8 @@ pub type Vehicle {
   is_idle: Bool = false,
   scanned_at: MonotonicTime? = none,
   visit_number: Size = 0,
+  // When this visit began, until it brings a new packet.
+  on_trial_since: MonotonicTime? = none,
   silence: Silence? = none,
   // The number of the last packet that was handed to the caller.
   pub readonly received: Size = 0,
@@ -33,6 +35,8 @@ pub type Vehicle {
   claim every pub method except [receive] { @received == old @received and @missed == old @missed }
   claim every pub method except [roam] { @visit() == (old self).visit() }
   claim every pub method except [receive, note_scan, roam] { @signals == old @signals }
+  claim every pub method except [roam] { identical(@signals.failures, old @signals.failures) }
+  claim every pub method except [receive, roam] { @on_trial_since == old @on_trial_since }
   claim every pub method except [receive, note_no_reply, roam] { @silence == old @silence }
   claim every pub method except [receive, note_no_reply] { old @is_idle or not @is_idle }
 
@@ -81,8 +85,9 @@ pub fn Vehicle.receive<T: Owned + Copy>(
     identical(result, old reply.packet)
       and @received == taken.sequence
       and @received - @missed == old @received - old @missed + 1
+      and @on_trial_since is none
   } else {
-    @received == old @received and @missed == old @missed
+    @received == old @received and @missed == old @missed and @on_trial_since == old @on_trial_since
   }
 
   // Every reply of the current visit ends a silence and is a reading, even if it's weak or has no
@@ -111,6 +116,7 @@ pub fn Vehicle.receive<T: Owned + Copy>(
   if packet.sequence <= @received { return none }
   @missed += packet.sequence - @received - 1
   @received = packet.sequence
+  @on_trial_since = none
   packet
 }
 
@@ -181,10 +187,11 @@ pub fn Vehicle.roam(edit self, now: MonotonicTime) -> ignorable Handover? {
         and (old @signals).beats_margin(track)
         and track.ahead_since is some(since)
         and track.heard_at - since >= @signals.settings.dwell
+        and not (old self).avoids(track.point, now)
     }
   }
 
-  // It moves whenever it may, to the strongest point that it may choose.
+  // It moves whenever it may, to the best point that it may choose.
   claim (result is not none)
     == any track in old @signals.neighbors { (old self).may_choose(track, now) }
   claim if result is some(handover) {
@@ -193,7 +200,21 @@ pub fn Vehicle.roam(edit self, now: MonotonicTime) -> ignorable Handover? {
         and (old self).may_choose(chosen, now)
         and @signals.serving == Track { ..chosen, ahead_since: none }
         and every other in old @signals.neighbors {
-          if (old self).may_choose(other, now) { other.level <= chosen.level }
+          if (old self).may_choose(other, now) { (old self).prefers(chosen, other, now) }
+        }
+    }
+  }
+
+  // A failure is recorded as the vehicle leaves, and is kept until it joins that point again.
+  claim if result is some(handover) {
+    every point: Point {
+      @signals.failures.get(point)
+        == if point == handover.to {
+          none
+        } else if point == handover.from and (old self).has_failed() {
+          Failure { visit: old @visit_number, left_at: now }
+        } else {
+          (old @signals.failures).get(point)
         }
     }
   }
@@ -232,30 +253,62 @@ pub fn Vehicle.roam(edit self, now: MonotonicTime) -> ignorable Handover? {
   }
 
   next = try if reason is :better_signal { @signals.challenger(now) } else { @fallback(now) }
+  if from is some(left) and @has_failed() {
+    @signals.note_failure(left, Failure { visit: @visit_number, left_at: now })
+  }
+
   @signals.serve_from(next)
   @visit_number += 1
+  @on_trial_since = now
   @silence = none
   @is_idle = false
   Handover { from, to: next.point, reason }
 }
 
+// Whether this visit has brought no new packet, and its link was lost soon after it began.
+fn Vehicle.has_failed(self) -> Bool {
+  not @has_working_link()
+    and @on_trial_since is some(joined)
+    and @silence is some(run)
+    and run.first - joined < @signals.settings.trial
+}
+
 // A point has to have been heard lately. It takes a whole dwell's lead to replace a working link,
-// and a reading from after the silence began to replace a lost one.
+// and a reading from after the silence began to replace a lost one. Being avoided only rules a
+// point out while the link works.
 spec fn Vehicle.may_choose(self, track: Track, now: MonotonicTime) -> Bool {
   now - track.heard_at <= @signals.settings.forget_after
     and if @has_working_link() {
-      track.ahead_since is some(since) and track.heard_at - since >= @signals.settings.dwell
+      track.ahead_since is some(since)
+        and track.heard_at - since >= @signals.settings.dwell
+        and not @avoids(track.point, now)
     } else {
       not (@silence is some(run) and track.heard_at < run.first)
     }
 }
 
+spec fn Vehicle.avoids(self, point: Point, now: MonotonicTime) -> Bool {
+  @failed_at(point) is some(left) and now - left < @signals.settings.avoid_for
+}
+
+// Points that aren't avoided come first, by strength, and then the others in the order they failed.
+spec fn Vehicle.prefers(self, chosen: Track, other: Track, now: MonotonicTime) -> Bool {
+  if not @avoids(chosen.point, now) {
+    return @avoids(other.point, now) or other.level <= chosen.level
+  }
+
+  @avoids(other.point, now)
+    and @signals.failures.get(chosen.point) is some(earlier)
+    and @signals.failures.get(other.point) is some(later)
+    and earlier.visit <= later.visit
+}
+
 // Where to go with no working link. Whatever hid the old point may hide others too, so only a
-// reading from after it fell silent counts.
+// reading from after it fell silent counts. An avoided point is still better than none.
 fn Vehicle.fallback(self, now: MonotonicTime) -> Track? {
   var max_age: Duration = @signals.settings.forget_after
   if @silence is some(run) { max_age = min(max_age, now - run.first) }
-  @signals.strongest(max_age, now)
+  @signals.strongest(max_age, now) else @signals.first_to_fail(max_age, now)
 }
 
 // These are for the laws in proved.stet.
@@ -271,7 +324,17 @@ pub spec fn Vehicle.lead_is_recent(self, point: Point, start: MonotonicTime) -> 
   @signals.lead_is_within(point, start, @dwell())
 }
 
-pub spec fn Vehicle.lost_after(self) -> Duration { @signals.settings.lost_after }
+pub spec fn Vehicle.settings(self) -> Settings { @signals.settings }
+
+// When the vehicle left a point, if its latest visit there failed.
+pub spec fn Vehicle.failed_at(self, point: Point) -> MonotonicTime? {
+  @signals.failures.get(point)?.left_at
+}
+
+// Whether this visit's trial and its silence, if it has them, began at these times.
+pub spec fn Vehicle.is_timing(self, trial: MonotonicTime?, silence: MonotonicTime?) -> Bool {
+  @on_trial_since == trial and @silence?.first == silence
+}
 
 // Whether the vehicle's silence is the one made of polls that went unanswered at these times.
 pub spec fn Vehicle.is_silent_at(self, times: [MonotonicTime]) -> Bool {

@@ -210,6 +210,112 @@ test "a point that never answered isn't learned" {
   expect vehicle.likely_after(1) == 3 and vehicle.likely_after(2) is none
 }
 
+// Five polls go unanswered, and the last is 60 ms after the first.
+fn Vehicle.lose_link(edit self, since: Duration) {
+  for i in 0..5 { @note_no_reply(at(since + 15ms * i)) }
+}
+
+// Loses the link, hears these points, and returns the one that it moves to.
+fn Vehicle.escape(edit self, since: Duration, heard: [(Point, Dbm)]) -> Point? {
+  @lose_link(since)
+  for (point, reading) in heard { @note_scan(point, reading, at(since + 60ms)) }
+  @roam(at(since + 60ms))?.to
+}
+
+// A vehicle that has joined point 1, at -50 dBm.
+fn on_trial(settings: Settings = Settings {}) -> Vehicle {
+  var vehicle = Vehicle.new(points, settings)
+  vehicle.note_scan(1, -50, at(0s))
+  expect vehicle.roam(at(0s))?.to == 1
+  vehicle
+}
+
+// The vehicle joins point 1, loses the link and moves to point 0, which is 20 dB weaker. Returns
+// the millisecond at which it moves back.
+fn return_time(settings: Settings, silent_from: Duration, packet: Packet<Int>?) -> Int? {
+  var vehicle = on_trial(settings)
+  if packet is not none {
+    _ = vehicle.receive(Reply { ..reply(1, 1, 1), packet }, -50, at(0s))
+  }
+
+  expect vehicle.escape(silent_from, [(0, -70)]) == 0
+  for ms in silent_from.ms() + 60..40_000 {
+    if (ms - silent_from.ms()) % 100 == 0 { vehicle.note_scan(1, -50, at(1ms * ms)) }
+    if vehicle.roam(at(1ms * ms)) is some(handover) {
+      expect handover == Handover { from: 0, to: 1, reason: :better_signal }
+      return ms
+    }
+  }
+
+  none
+}
+
+test return_time {
+  Settings {}, 0s, none                               => 30_060
+  Settings {}, 0s, Packet { sequence: 1, payload: 0 } => 600
+  Settings {}, 0s, Packet { sequence: 0, payload: 0 } => 30_060  // That one isn't new.
+  Settings {}, 1000ms, none                           => 1600
+  Settings {}, 999ms, none                            => 31_059
+  Settings { trial: 2s }, 1000ms, none                => 31_060
+  Settings { avoid_for: 5s }, 0s, none                => 5060
+  Settings { avoid_for: 0s }, 0s, none                => 600
+}
+
+// A vehicle that's at point 0, after visits that failed at point 1 and then at point 2.
+fn after_two_failures(settings: Settings = Settings {}) -> Vehicle {
+  var vehicle = on_trial(settings)
+  expect vehicle.escape(0s, [(2, -50)]) == 2 and vehicle.escape(60ms, [(0, -70)]) == 0
+  vehicle
+}
+
+test "after a lost link, an avoided point is the last resort, and the first to fail goes first" {
+  var vehicle = after_two_failures(each(Settings {}, unsmoothed))
+  var luckier = copy vehicle
+  expect vehicle.escape(120ms, [(1, -60), (2, -50)]) == 1
+  expect luckier.escape(120ms, [(1, -60), (2, -50), (3, -90)]) == 3
+}
+
+test "when nothing is avoided, a lost link is left for the strongest point" {
+  var vehicle = after_two_failures(Settings { smoothing: 0s, avoid_for: 0s })
+  expect vehicle.escape(120ms, [(1, -60), (2, -50), (3, -90)]) == 2
+}
+
+test "points that all fail are tried in turn, even if no time passes" {
+  var vehicle = on_trial(Settings { lost_after: 0s }), tried = List<Point>()
+  for _ in 0..7 {
+    for _ in 0..5 { vehicle.note_no_reply(at(0s)) }
+    for point in points[..3] { vehicle.note_scan(point, i8(-70 + Int(point)), at(0s)) }
+    if vehicle.roam(at(0s)) is some(handover) { tried.push(handover.to) }
+  }
+
+  expect tried == [2, 0, 1, 2, 0, 1, 2]
+}
+
+test "a point is still avoided after a scan has missed it" {
+  var vehicle = after_two_failures()
+  vehicle.note_scan(1, none, at(1s))
+  for elapsed in [2s, 2500ms] { vehicle.note_scan(1, -50, at(elapsed)) }
+  expect vehicle.roam(at(2500ms)) is none
+}
+
+test "a point that has been joined again, and didn't fail, is no longer avoided" {
+  var vehicle = after_two_failures(unsmoothed)
+  expect vehicle.escape(120ms, [(1, -60)]) == 1
+
+  // This visit brings no packet either, and even drops a poll, but it's left as a working link.
+  vehicle.note_no_reply(at(180ms))
+  for elapsed in [200ms, 700ms] { vehicle.note_scan(3, -50, at(elapsed)) }
+  expect vehicle.roam(at(700ms))?.to == 3
+  for elapsed in [800ms, 1300ms] { vehicle.note_scan(1, -40, at(elapsed)) }
+  expect vehicle.roam(at(1300ms)) == Handover { from: 3, to: 1, reason: :better_signal }
+}
+
+test "an avoided point isn't the shortlist's strongest neighbor, but is still swept" {
+  var vehicle = after_two_failures()
+  vehicle.note_scan(4, -80, at(120ms))
+  expect vehicle.scans(6, 120ms) == [4, 1, 4, 2, 4, 3]
+}
+
 type Nearby = Point where it <= 2
 type Strength = Dbm where -76 <= it <= -62
 type Pause = Int where 0 <= it <= 30
