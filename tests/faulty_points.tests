@@ -4,7 +4,7 @@ import roaming { Dbm, Outgoing, Point, Reason, Route, Session, Vehicle }
 
 const tick = 2ms
 
-type Health = works | ignores_polls
+type Health = works | ignores_polls | has_no_wire
 
 // An access point, which is heard at this level from `since` on.
 data Mast { level: Dbm, health: Health = :works, since: Duration = 0s }
@@ -50,7 +50,7 @@ fn Site.carry(edit self) {
       :to_gateway(request) => if @route.switch(request) is some(envelope) {
         @wire.push_back(:to_point(envelope))
       }
-      :to_point(envelope) => {
+      :to_point(envelope) => if @is_wired(envelope.to.point) {
         @sessions[envelope.to.point].receive(envelope)
         @flush(envelope.to.point)
       }
@@ -58,8 +58,12 @@ fn Site.carry(edit self) {
   }
 }
 
+fn Site.is_wired(self, point: Point) -> Bool { @masts[point].health is not :has_no_wire }
+
 fn Site.flush(edit self, point: Point) {
-  while @sessions[point].next_outgoing() is some(outgoing) { @wire.push_back(outgoing) }
+  while @sessions[point].next_outgoing() is some(outgoing) {
+    if @is_wired(point) { @wire.push_back(outgoing) }
+  }
 }
 
 fn Site.reading(self, point: Point) -> Dbm? {
@@ -115,6 +119,13 @@ test "a loud point that ignores polls doesn't hide a better one among 50" {
   var site = Site.new(masts, unheard: 47)
   site.run_until(9s)
   expect site.visits() == [0, 1, 0, 2] and site.moves[3].reason is :better_signal
+}
+
+test "a loud point whose wire is cut is tried once in 30 s" {
+  var site = Site.new([Mast { level: -70 }, Mast { level: -50, health: :has_no_wire }])
+  site.run_until(1m)
+  expect site.delivered == 5999 and site.vehicle.missed == 0
+  expect site.visits() == [0, 1, 0, 1, 0] and site.moves[3].at == site.moves[2].at + 30s
 }
 
 type Strength = Dbm where -90 <= it <= -40
