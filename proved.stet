@@ -1,5 +1,5 @@
 // Laws about runs of calls. This file is only here for its proofs.
-part proofs/avoidance, proofs/one_point, proofs/one_ready
+part proofs/avoidance, proofs/one_point, proofs/one_ready, proofs/quiet
 
 import ./src/messages { Envelope, Point, Poll, Reply, Request, Visit }
 import ./src/route { Route }

@@ -5,10 +5,14 @@
 // ends the hold.
 import ./buffer { Buffer, Capacity, Counts }
 import ./messages { Envelope, Outgoing, Point, Poll, Reply, Request, Visit }
+import ./settings { Wait }
 
 pub data Limits {
   capacity: Capacity = 32,     // Queued, held and forwarded packets all share this many places.
   max_pause: Duration = 50ms,  // How long fresh packets may be held back for the end marker.
+  // How long a visit may go with no wired message before the point stops answering its polls. Set
+  // this above a handover's wired hops, and below the vehicle's `trial`.
+  wire_timeout: Wait = 200ms,
 } where max_pause > 0s
 
 // The number of a visit that's over, and the visit that the gateway moved on to.

@@ -1,0 +1,45 @@
+// A point with no wire doesn't keep a vehicle by answering it, and one with a wire does answer.
+part of proved
+
+pub type SessionCall = answer(Poll, MonotonicTime) | receive(Envelope<Int>) | next_outgoing
+
+// Says which polls get a reply, from what the caller has seen alone. A point keeps quiet from the
+// poll that finds it with no packet left, `wire_timeout` or more after the visit's first, unless a
+// wired message has come since that first poll. Any such message, or a new visit, ends the quiet.
+pub fn replies_follow_wire(point: Point, limits: Limits, calls: [SessionCall]) -> Bool {
+  claim result
+
+  var session = Session<Int>.new(point, limits)
+  var visit: Size = 0, first_open: Size = 1  // It has been released from the visits before that.
+  var unheard_since: MonotonicTime? = none, is_quiet = false
+  for call in calls {
+    match call {
+      :answer(poll, now) => {
+        is_answered = session.answer(poll, now) is not none
+        is_current = poll.visit.point == point and poll.visit.number >= max(visit, first_open)
+        if is_current and poll.visit.number > visit {
+          visit = poll.visit.number
+          unheard_since = now
+          is_quiet = false
+        }
+
+        is_overdue = unheard_since is some(first) and now - first >= limits.wire_timeout
+        if is_current and is_overdue and session.waiting() == 0 { is_quiet = true }
+        if is_answered != (is_current and not is_quiet) { return false }
+      }
+      :receive(envelope) => if envelope.to.point == point {
+        session.receive(envelope)
+        unheard_since = none
+        is_quiet = false
+        if envelope.message is :release(next) and first_open <= envelope.to.number < next.number {
+          first_open = next.number
+        }
+      }
+      :next_outgoing => _ = session.next_outgoing()
+    }
+
+    if is_quiet and session.is_serving() { return false }
+  }
+
+  true
+}
