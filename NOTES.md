@@ -1,9 +1,7 @@
 # Notes
 
 ## Open questions
-- **What is a working link?** SPEC.md doesn't say. Here it's one that answers polls, however weakly. It stops working when its polls have gone unanswered for `lost_after`, and may then be left with no margin and no wait. That has two costs:
-  - A point whose wire is cut still answers, so the vehicle stays there and gets nothing. The point could keep quiet while its retries go unanswered.
-  - If polls are `lost_after` or more apart, two missed ones lose the link, however strong it is. A least number of missed polls could be required too.
+- **What is a working link?** SPEC.md doesn't say. Here it's one that answers polls, however weakly. It stops working when its polls have gone unanswered for `lost_after`, and may then be left with no margin and no wait. If polls are `lost_after` or more apart, two missed ones lose the link, however strong it is. A least number of missed polls could be required too.
 - **Should a vehicle or the gateway be able to restart alone?** Here neither can, and nothing reports it. A restarted vehicle's visits look old, so it gets no packets. A restarted gateway's packets look old, so they're dropped as `stale` until its numbers catch up, and `missed` stays 0. Mending that takes a number for each start, in every message.
 - **Which wins, a brief pause or no loss?** If the end marker is late, they conflict. Here the pause ends at `max_pause`, and forwarded packets that come too late to be in order are dropped and counted. So one lost request or release can cost all that was waiting at the old point. After a lost release, those packets stay in its buffer, and only `missed` counts them. Sending both messages again during the pause would save them, for more wired traffic.
 - **When does a point serve a vehicle?** Here it's when the vehicle takes that point's packets. A point that hasn't been told of a handover can't know that, so after a timeout or a restart, `is_serving()` may be true at an old point too, until it's released, which may be never. Ruling that out would take a lease that runs out.
@@ -17,6 +15,7 @@
 5. A handover never holds packets back for longer than the set pause, even if the old point is dead.
 6. A working link is left only for one that has stayed better by the set margin, and isn't avoided.
 7. Avoiding points never leaves a vehicle on a lost link when there's a point that it may choose.
+8. A point that has had a wired message since its visit's first poll never keeps quiet for want of one.
 
 ## Other rules
 - Any reply of the current visit ends a silence and is a reading, even an empty or a weak one. A reply from an earlier visit is ignored.
@@ -31,5 +30,6 @@
 - A full buffer drops the packet that arrives, whether it's fresh or forwarded.
 - Each point counts for itself, and counts a packet as delivered once at most. If the wire repeats a packet and the copies end at two points, both may count it.
 - A new point that gets no end marker asks the gateway again every `max_pause`, for as long as it's polled.
+- A poll that a quiet point doesn't answer still confirms packets, and can still end a pause. Packets that are being held back count as left to offer, so a point that has any doesn't go quiet.
 - The gateway answers such a retry with an end marker, and ignores a copy of the first request. So a point that restarts in the middle of a visit pauses for all of `max_pause`, and counts a timeout.
 - Each release gets its own end marker. A point that's left several times before its own marker comes keeps a few bytes for each, outside its buffer, until one does. After a lost marker, no pause ends until the vehicle stays at one point for `max_pause`.

@@ -36,7 +36,7 @@ Each vehicle has a `Vehicle` on board, a `Route` at the gateway, and a `Session`
 | `vehicle.poll()` | Otherwise. Send it, and report with `receive`, which returns any new packet, or with `note_no_reply`. |
 | `session.answer(poll, now)` | An access point has heard a poll. Send the reply, if there is one. |
 | `session.receive(envelope)` | A wired message has come. |
-| `session.next_outgoing()` | After either of those, until it returns none. |
+| `session.next_outgoing()` | After either of those, even if there was no reply, until it returns none. |
 | `route.send(payload)` | There's a packet for the vehicle. Send the envelope to `envelope.to.point`. It fails until the vehicle has joined. |
 | `route.switch(request)` | A `:to_gateway` message has come. Send the envelope, if there is one. |
 
@@ -55,6 +55,9 @@ A handover takes three wired hops. The new point hears a poll, holds fresh packe
 | `Settings.forget_after` | 500 ms | How long an unheard neighbor is remembered. Keep it above the time that 8 scans really take, which is more than 8 scan intervals on a slow or busy radio. |
 | `Limits.capacity` | 32 packets | A session's buffer, which is set aside when it's made |
 | `Limits.max_pause` | 50 ms | How long fresh packets may be held back |
+| `Limits.wire_timeout` | 200 ms | How long a visit may go with no wired message before the point stops answering its polls. Set it above a handover's wired hops, and below `trial`. |
+
+A point whose wire is cut goes quiet, so the vehicle leaves it and then avoids it. That only works if no wired message has come since the visit's first poll. **A wire that's cut later in a visit looks like a gateway with nothing to send,** and the vehicle stays. So stop answering polls when you know that the wire is down. If the old point is dead and there's nothing to send, a good wire is first heard from two hops after `max_pause`, so leave room for that in `wire_timeout` too.
 
 Only packets to the vehicle are handled, and messages are trusted, so authenticate them below this layer. An access point may restart alone. If the vehicle or the gateway restarts, make all of that vehicle's parts anew, and drop its messages that are still on their way. Nothing detects it if you don't, and packets are lost.
 
@@ -84,6 +87,7 @@ On one core, bench/main.stet measured about 26 ns to take a packet from the gate
 - A new point asks the gateway to switch. Until its end marker comes, it asks again at each poll that's `max_pause` or more after it last asked. `timeouts` counts exactly the pauses that such a poll ended.
 - When the gateway switches, it releases the old point. That point forwards all that it has, unless the vehicle has come back. It sends an end marker for each release that it gets in order, as soon as it has had its own.
 - A pause ends at its end marker, or else at the first poll that comes `max_pause` or more after it began. From then on, a poll is offered the oldest packet in the buffer.
+- A point answers every poll of a visit that it doesn't know to be over, unless it has gone quiet. It goes quiet exactly when such a poll comes `wire_timeout` or more after the visit's first, with no wired message since that one and no packet left in the buffer. It then doesn't say that it serves, and still asks the gateway. Any wired message or a new visit ends the quiet.
 - A reply says `has_more` exactly when the point is pausing or has another packet waiting. After such a reply the vehicle doesn't scan until it has had another, or a poll has gone unanswered.
 
 **Roaming**
@@ -98,7 +102,7 @@ The proofs are checked with `Int` payloads. They cover calls that return, and ta
 ## What's only tested
 
 - The parts together, through overlapping handovers. On wires that keep order and lose nothing, every pause ends by its marker, and only a counted overflow loses a packet. With room in the buffers, wires that repeat messages lose none. With timeouts, restarted points, lost, repeated and reordered messages, and late polls and replies, service comes back and the payloads arrive in the order that they were sent.
-- That a vehicle settles at a point that works, and gets its packets, beside others that ignore polls.
+- That a vehicle settles at a point that works, and gets its packets, beside others that ignore polls or have no wire.
 - Which of `delivered` and `stale` a packet is counted in.
 - That a vehicle does scan, how often and for which points, and learning which point follows which.
 - The default settings.

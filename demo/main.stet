@@ -51,8 +51,12 @@ fn main() {
       vehicle.note_scan(point, signal(point, ms), now)
     } else if vehicle.poll() is some(poll) {
       point = poll.visit.point
-      if signal(point, ms) is some(dbm) and sessions[point].answer(poll, now) is some(reply) {
-        while sessions[point].next_outgoing() is some(next) { wire.push_back(next) }
+      reading = signal(point, ms)
+      answer = if reading is none { none } else { sessions[point].answer(poll, now) }
+
+      // A point that gives no reply may still have something to ask the gateway.
+      while sessions[point].next_outgoing() is some(next) { wire.push_back(next) }
+      if answer is some(reply) and reading is some(dbm) {
         if vehicle.receive(reply, dbm, now) is some(packet) {
           Console.print("{ms} ms: {packet.payload}, from point {point}")
         }

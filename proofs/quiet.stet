@@ -13,6 +13,9 @@ pub fn replies_follow_wire(point: Point, limits: Limits, calls: [SessionCall]) -
   var visit: Size = 0, first_open: Size = 1  // It has been released from the visits before that.
   var unheard_since: MonotonicTime? = none, is_quiet = false
   for call in calls {
+    invariant session.point == point and session.wire_timeout_is(limits.wire_timeout)
+    invariant session.is_at(visit, first_open) and session.wire_is(is_quiet, unheard_since)
+
     match call {
       :answer(poll, now) => {
         is_answered = session.answer(poll, now) is not none

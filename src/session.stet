@@ -18,15 +18,21 @@ pub data Limits {
 // The number of a visit that's over, and the visit that the gateway moved on to.
 data Release { ended: Size, next: Visit }
 
+// Whether a wired message has come since the visit's first poll. If none has, this holds the time
+// of that poll, until the point gives up on its wire and keeps quiet.
+type Wire = heard | unheard(MonotonicTime) | given_up
+
 // What one access point keeps for one vehicle.
 pub type Session<T: Owned + Copy> {
   pub readonly point: Point,
   max_pause: Duration,
+  wire_timeout: Wait,
   buffer: Buffer<T>,
   visit: Size = 0,   // The number of the vehicle's latest visit here, or 0 before its first.
   routed: Size = 0,  // The latest visit that a wired message was addressed to.
   marked: Size = 0,  // The latest visit whose end marker has come.
   is_holding: Bool = false,
+  wire: Wire = :heard,
   // When the session last decided to ask the gateway. During a hold, that's when the hold began.
   asked_at: MonotonicTime = MonotonicTime.distant_past(),
   request: Request? = none,  // One that has yet to be sent.
@@ -40,6 +46,7 @@ pub type Session<T: Owned + Copy> {
   claim every pub method {
     @point == old @point
       and @max_pause == old @max_pause
+      and @wire_timeout == old @wire_timeout
       and @buffer.capacity == old @buffer.capacity
   }
   claim every pub method except [answer] {
@@ -59,6 +66,8 @@ pub type Session<T: Owned + Copy> {
   }
   claim every pub method except [answer, next_outgoing] { @request == old @request }
   claim every pub method except [receive, next_outgoing] { @owed.items() == (old @owed).items() }
+  claim every pub method except [answer, receive] { @wire == old @wire }
+  claim if @wire is :given_up { @buffer.packets.size == 0 }  // Keeping quiet holds no packet back.
   claim @marked <= @visit
   claim if @release is some(release) { release.ended < release.next.number }
   claim every owed in @owed {
@@ -77,8 +86,14 @@ pub fn Session.new(point: Point, limits: Limits = Limits {}) -> Session<T> {
   claim result.buffer.capacity == limits.capacity and result.max_pause == limits.max_pause
   claim result.buffer.confirmed == 0 and result.buffer.counts == Counts {}
   claim result.visit == 0 and result.routed == 0 and result.timeouts == 0 and result.release is none
+  claim result.wire_timeout == limits.wire_timeout and result.wire is :heard
 
-  Session { point, max_pause: limits.max_pause, buffer: Buffer<T>.new(limits.capacity) }
+  Session {
+    point,
+    max_pause: limits.max_pause,
+    wire_timeout: limits.wire_timeout,
+    buffer: Buffer<T>.new(limits.capacity),
+  }
 }
 
 pub fn Session.counts(self) -> Counts { @buffer.counts }
@@ -87,7 +102,9 @@ pub fn Session.counts(self) -> Counts { @buffer.counts }
 pub fn Session.waiting(self) -> Size { @buffer.packets.size }
 
 // Whether this point is ready to give the vehicle its packets.
-pub fn Session.is_serving(self) -> Bool { @visit > 0 and not @is_holding and not @has_left() }
+pub fn Session.is_serving(self) -> Bool {
+  @visit > 0 and not @is_holding and not @has_left() and @wire is not :given_up
+}
 
 fn Session.has_left(self) -> Bool { @release is some(release) and release.next.number > @visit }
 
@@ -97,27 +114,38 @@ fn Session.accepts(self, visit: Visit) -> Bool {
 }
 
 // Answers a poll, or returns none if this point should keep quiet. The same packet is offered until
-// a poll confirms it.
+// a poll confirms it. Even with no reply, there may be something for `next_outgoing`.
 pub fn Session.answer(edit self, poll: Poll, now: MonotonicTime) -> Reply<T>? {
+  spec is_current = poll.visit.point == old @point
+    and poll.visit.number >= max(old @visit, 1)
+    and not (old @release is some(release) and release.next.number > poll.visit.number)
   spec is_new_visit = poll.visit.number > old @visit
   spec is_overdue =
     not is_new_visit and old @marked < old @visit and now - old @asked_at >= old @max_pause
 
   // Only the point that was polled answers, and not once it has been told that the visit is over.
-  claim (result is not none)
-    == (poll.visit.point == @point
-      and poll.visit.number >= max(old @visit, 1)
-      and not (@release is some(release) and release.next.number > poll.visit.number))
+  claim (result is not none) == (is_current and @wire is not :given_up)
+
+  // Each visit gives the wire `wire_timeout` to be heard from, and longer while packets are left.
+  spec wire = if is_new_visit { Wire.unheard(now) } else { old @wire }
+  claim if is_current {
+    @wire
+      == if wire is :unheard(since) and now - since >= @wire_timeout and @buffer.packets.size == 0 {
+        :given_up
+      } else {
+        wire
+      }
+  }
 
   // A pause is timed from the visit's first poll, and lasts no longer than its limit. Nothing but
   // that limit or the end marker cuts it short.
-  claim if result is not none {
+  claim if is_current {
     @is_holding == (is_new_visit or (old @is_holding and now - old @asked_at < @max_pause))
   }
 
   // The gateway is asked at the start of a visit, and again each time that its marker is overdue.
   // A pause that ends with no marker is one timeout, and nothing else is.
-  claim if result is not none {
+  claim if is_current {
     @visit == poll.visit.number
       and @timeouts == old @timeouts + (if old @is_holding and is_overdue { 1 } else { 0 })
       and if is_new_visit or is_overdue {
@@ -146,18 +174,19 @@ pub fn Session.answer(edit self, poll: Poll, now: MonotonicTime) -> Reply<T>? {
   // A vehicle scans when it's told that nothing more waits, and that would lengthen a pause.
   claim if result is some(reply) { reply.has_more == (@is_holding or @buffer.packets.size > 1) }
 
-  claim if result is not none {
+  claim if is_current {
     @buffer.confirmed == max(old @buffer.confirmed, poll.received)
       and @buffer.has_let_go(old @buffer, poll.received)
   }
 
-  claim if result is none { identical(self, old self) }
+  claim if not is_current { identical(self, old self) }
 
   if not @accepts(poll.visit) { return none }
 
   if poll.visit.number > @visit {
     @visit = poll.visit.number
     @is_holding = true
+    @wire = :unheard(now)
     @asked_at = now
     @request = Request { visit: poll.visit, is_retry: false }
   } else if @marked < @visit and now - @asked_at >= @max_pause {
@@ -170,6 +199,14 @@ pub fn Session.answer(edit self, poll: Poll, now: MonotonicTime) -> Reply<T>? {
   }
 
   @buffer.confirm(poll.received)
+
+  // Replies would keep the vehicle at a point whose wire may be cut.
+  if @wire is :unheard(since) and now - since >= @wire_timeout and @waiting() == 0 {
+    @wire = :given_up
+  }
+
+  if @wire is :given_up { return none }
+
   if @is_holding {
     return Reply { visit: poll.visit, packet: none, has_more: true }
   }
@@ -185,7 +222,7 @@ pub fn Session.receive(edit self, take envelope: Envelope<T>) {
   claim @is_holding
     == (old @is_holding
       and not (old envelope.message is :end_marker and old envelope.to.number == @visit))
-  claim @asked_at == old @asked_at
+  claim @asked_at == old @asked_at and @wire is :heard
   claim @buffer.counts.arrived
     == old @buffer.counts.arrived + if old envelope.message is :packet(_) { 1 } else { 0 }
   claim if old envelope.message is :packet(packet) {
@@ -213,6 +250,7 @@ pub fn Session.receive(edit self, take envelope: Envelope<T>) {
     @release == old @release and @owed.items() == (old @owed).items()
   }
 
+  @wire = :heard
   number = envelope.to.number
   @routed = max(@routed, number)
   match take envelope.message {
@@ -294,7 +332,24 @@ pub fn Session.next_outgoing(edit self) -> Outgoing<T>? {
   none
 }
 
-// These are for the law in proofs/one_ready.stet.
+// These are for the laws in proofs/.
+
+pub spec fn Session.wire_timeout_is(self, timeout: Duration) -> Bool { @wire_timeout == timeout }
+
+// Whether this is the latest visit here, and the point has been released from those before
+// `first_open`.
+pub spec fn Session.is_at(self, visit: Int, first_open: Int) -> Bool {
+  @visit == visit and (@release?.next.number else 1) == first_open
+}
+
+// Whether the point has given up on its wire, or else has waited for it since this time, if any.
+pub spec fn Session.wire_is(self, has_given_up: Bool, unheard_since: MonotonicTime?) -> Bool {
+  match @wire {
+    :heard => not has_given_up and unheard_since is none
+    :unheard(since) => not has_given_up and unheard_since == since
+    :given_up => has_given_up
+  }
+}
 
 // The latest visit whose end marker has come here, or 0.
 pub spec fn Session.last_marked(self) -> Int { @marked }

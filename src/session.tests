@@ -181,3 +181,51 @@ test "a point that has restarted still forwards, but doesn't send a packet round
   session.hand(3, packet(1))
   expect session.drain() == []
 }
+
+test "a point that hears nothing from its wire goes quiet, and asks on until a message comes" {
+  var session = joined(1)
+  for elapsed in [50ms, 100ms, 150ms, 199ms] { expect session.offer(poll(1, 0), elapsed) == 0 }
+  expect session.is_serving() and session.drain() == [request_for(1, is_retry: true)]
+
+  for elapsed in [200ms, 250ms] {
+    expect session.answer(poll(1, 0), at(elapsed)) is none and not session.is_serving()
+    expect session.drain() == [request_for(1, is_retry: true)]
+  }
+
+  session.hand(1, :end_marker)
+  expect session.offer(poll(1, 0), 10s) == 0 and session.is_serving() and session.timeouts == 1
+}
+
+// A session that has gone quiet in visit 3.
+fn quiet() -> Session<Int> {
+  var session = joined(3)
+  expect session.answer(poll(3, 5), at(200ms)) is none
+  session
+}
+
+test "any wired message ends the quiet, even one about an earlier visit" {
+  var session = quiet()
+  session.hand(1, each(packet(1), :end_marker, :release(Visit { number: 2, point: there })))
+  expect session.is_serving() and session.offer(poll(3, 5), 1h) == 0
+}
+
+test "a new visit ends the quiet, and gives the wire a whole timeout again" {
+  var session = quiet()
+  for elapsed in [1s, 1199ms] { expect session.offer(poll(5, 5), elapsed) == 0 }
+  expect session.answer(poll(5, 5), at(1200ms)) is none
+}
+
+test "a point with no wire offers the packets left from an earlier visit before it goes quiet" {
+  var session = serving([1, 2])
+  _ = session.offer(poll(3, 0))
+  expect session.offer(poll(3, 0), 1s) == 1 and session.offer(poll(3, 1), 1s) == 2
+  expect session.answer(poll(3, 2), at(1s)) is none and session.counts().delivered == 2
+}
+
+test "a point can go quiet in the middle of a long pause, which still times out" {
+  var session = Session<Int>.new(here, Limits { max_pause: 1s, wire_timeout: 10ms })
+  expect session.offer(poll(1, 0)) == 0 and session.answer(poll(1, 0), at(10ms)) is none
+  expect session.drain() == [request_for(1)]
+  expect session.answer(poll(1, 0), at(1s)) is none and session.timeouts == 1
+  expect session.drain() == [request_for(1, is_retry: true)]
+}

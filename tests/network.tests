@@ -1,7 +1,9 @@
 // A vehicle, a gateway and three access points, joined by wires whose messages are delivered in
 // whatever order a test chooses. The radio can repeat any earlier poll or reply.
 import random
-import roaming { Limits, Outgoing, Packet, Point, Poll, Reply, Route, Session, Settings, Vehicle }
+import roaming {
+  Limits, Outgoing, Packet, Point, Poll, Reply, Route, Session, Settings, Vehicle, Visit,
+}
 
 type Nearby = Point where it <= 2
 const points: [Point; 3] = [0, 1, 2]
@@ -22,6 +24,10 @@ data Network {
   now: MonotonicTime = MonotonicTime.distant_past(),
   delivered: List<Int> = [],  // A packet's payload is its place in the order of sending.
   sent: Int = 0,
+  // The last visit that the chosen point was polled for, and when that began, if no wired message
+  // has reached the point since.
+  polled: Visit? = none,
+  unheard_since: MonotonicTime? = none,
 }
 
 // The vehicle starts at point 0, which is serving it.
@@ -57,6 +63,11 @@ fn Network.poll(edit self, is_reply_lost: Bool = false) {
 
 // Every access point overhears the poll.
 fn Network.broadcast(edit self, poll: Poll, is_reply_lost: Bool = false) {
+  if poll.visit == @vehicle.visit() and poll.visit != @polled {
+    @polled = poll.visit
+    @unheard_since = @now
+  }
+
   for point in points {
     if @sessions[point].answer(poll, @now) is some(reply) {
       expect point == poll.visit.point
@@ -88,6 +99,14 @@ fn Network.servers(self) -> List<Point> {
   }))
 }
 
+// Whether the chosen point has waited too long for its wire, and has no packet left to offer.
+fn Network.is_cut_off(self) -> Bool {
+  @polled == @vehicle.visit()
+    and @unheard_since is some(since)
+    and @now - since >= @limits.wire_timeout
+    and @sessions[@chosen].waiting() == 0
+}
+
 fn Network.flush(edit self, point: Point) {
   while @sessions[point].next_outgoing() is some(outgoing) {
     @wires.push(InFlight { from: point, outgoing })
@@ -105,6 +124,7 @@ fn Network.deliver(edit self, at: Int) {
     }
     :to_point(envelope) => {
       point = envelope.to.point
+      if point == @chosen { @unheard_since = none }
       @sessions[point].receive(envelope)
       @flush(point)
     }
@@ -332,7 +352,10 @@ fn check_faulty_wires(capacity: Int, faults: [Fault]) {
       :lose(pick) => if in_flight > 0 { _ = network.wires.remove(Int(pick) % in_flight) }
       :repeat(pick) => if in_flight > 0 { network.wires.push(network.wires[Int(pick) % in_flight]) }
       :overtake(pick) => if in_flight > 0 { network.deliver(Int(pick) % in_flight) }
-      :restart(point) => network.sessions[point] = Session<Int>.new(point, network.limits)
+      :restart(point) => {
+        network.sessions[point] = Session<Int>.new(point, network.limits)
+        if point == network.chosen { network.polled = none }
+      }
       :wait(ms) => network.now += 1ms * Int(ms)
       :late_poll(pick) => network.broadcast(recent(network.polls, pick))
       :late_reply(pick) => {
@@ -341,7 +364,8 @@ fn check_faulty_wires(capacity: Int, faults: [Fault]) {
       }
     }
 
-    expect network.servers() == [network.chosen]
+    serving: List<Point> = if network.is_cut_off() { [] } else { [network.chosen] }
+    expect network.servers() == serving
     expect network.sessions.all(session => session.waiting() <= capacity)
   }
 
