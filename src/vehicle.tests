@@ -1,3 +1,4 @@
+import random
 import ./helpers { at }
 
 const points: [Point; 6] = [0, 1, 2, 3, 4, 5]
@@ -97,6 +98,25 @@ test "an idle link that drops a poll now and then still works, and keeps its mar
     expect vehicle.has_working_link() and vehicle.roam(now) is none
     _ = vehicle.receive(Reply<Int> { ..reply(1, 0, 1), packet: none }, -70, now)
   }
+}
+
+test "a strong link isn't left because a slow radio drops one poll in ten" {
+  var vehicle = on_trial(), rng = random.new(1), handovers = 0
+  for turn in 1..=1000 {
+    now = at(60ms * turn)
+    if vehicle.roam(now) is not none { handovers += 1 }
+    visit = vehicle.visit() else panic("the vehicle has joined")
+    level: [Dbm; 2] = [-85, -50]
+    if vehicle.next_scan(now) is some(point) {
+      vehicle.note_scan(point, level.get(point), now)
+    } else if visit.point == 1 and rng.chance(0.1) {
+      vehicle.note_no_reply(now)
+    } else {
+      _ = vehicle.receive(reply(visit.number, visit.point, turn), level[visit.point], now)
+    }
+  }
+
+  expect handovers == 0
 }
 
 test "a late reply from an earlier visit doesn't end a silence, even at the same point" {
