@@ -41,7 +41,8 @@ pub fn leaves_working_link(
 }
 
 // Says when a link is working, from what the caller has seen alone. It works from the handover on,
-// except while the polls since the last reply of this visit have gone unanswered for `lost_after`.
+// except while the polls since the last reply of this visit have gone unanswered for `lost_after`,
+// and there are at least `lost_polls` of them.
 pub fn link_follows_polls(
   points: [Point],
   settings: Settings,
@@ -75,6 +76,7 @@ pub fn link_follows_polls(
     is_lost = unanswered.first() is some(first)
       and unanswered.last() is some(last)
       and last - first >= settings.lost_after
+      and unanswered.size >= settings.lost_polls
     if vehicle.has_working_link() != (visit is not none and not is_lost) { return false }
   }
 

@@ -19,6 +19,7 @@ pub type Settings = settings.Settings
 pub type Dbm = settings.Dbm
 pub type Wait = settings.Wait
 pub type Smoothing = settings.Smoothing
+pub type PollCount = settings.PollCount
 
 // At the gateway, one for each vehicle.
 pub type Route<T: Owned + Copy> = route.Route<T>

@@ -8,6 +8,8 @@ pub type Wait = Duration where it >= 0s
 // The upper limit keeps the smoothing's arithmetic within 64 bits.
 pub type Smoothing = Duration where 0s <= it <= 1h
 
+pub type PollCount = Size where it >= 1
+
 pub data Settings {
   // A working link is left only for a point that has been this much stronger, for all of `dwell`.
   margin_db: u8 = 6,
@@ -18,9 +20,10 @@ pub data Settings {
   // shortlisted point gets at least one scan in eight, so keep this above the time that eight
   // scans really take. On a slow or busy radio, that's more than 8 * `scan_interval`.
   forget_after: Wait = 500ms,
-  // A link stops counting as working once every poll for this long has gone unanswered. Make it
-  // span several polls, or two unlucky ones are enough.
+  // A link stops counting as working once every poll for `lost_after` has gone unanswered, and at
+  // least `lost_polls` in a row have.
   lost_after: Wait = 60ms,
+  lost_polls: PollCount = 5,
   // A visit has failed if it brought no new packet, and is left as a lost link whose silence began
   // less than `trial` after the vehicle joined. That point is then avoided for `avoid_for`.
   trial: Wait = 1s,

@@ -9,6 +9,7 @@ test "the defaults are the documented ones" {
     smoothing: 200ms,
     forget_after: 500ms,
     lost_after: 60ms,
+    lost_polls: 5,
     trial: 1s,
     avoid_for: 30s,
     scan_interval: 20ms,
