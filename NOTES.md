@@ -1,7 +1,6 @@
 # Notes
 
 ## Open questions
-- **What is a working link?** SPEC.md doesn't say. Here it's one that answers polls, however weakly. It stops working when its polls have gone unanswered for `lost_after`, and may then be left with no margin and no wait. If polls are `lost_after` or more apart, two missed ones lose the link, however strong it is. A least number of missed polls could be required too.
 - **Should a vehicle or the gateway be able to restart alone?** Here neither can, and nothing reports it. A restarted vehicle's visits look old, so it gets no packets. A restarted gateway's packets look old, so they're dropped as `stale` until its numbers catch up, and `missed` stays 0. Mending that takes a number for each start, in every message.
 - **Which wins, a brief pause or no loss?** If the end marker is late, they conflict. Here the pause ends at `max_pause`, and forwarded packets that come too late to be in order are dropped and counted. So one lost request or release can cost all that was waiting at the old point. After a lost release, those packets stay in its buffer, and only `missed` counts them. Sending both messages again during the pause would save them, for more wired traffic.
 - **When does a point serve a vehicle?** Here it's when the vehicle takes that point's packets. A point that hasn't been told of a handover can't know that, so after a timeout or a restart, `is_serving()` may be true at an old point too, until it's released, which may be never. Ruling that out would take a lease that runs out.
@@ -18,6 +17,7 @@
 8. A point that has had a wired message since its visit's first poll never keeps quiet for want of one.
 
 ## Other rules
+- A working link is one that answers polls, however weakly. It's lost only when its silence both spans `lost_after` and has `lost_polls` unanswered polls, and may then be left with no margin and no wait.
 - Any reply of the current visit ends a silence and is a reading, even an empty or a weak one. A reply from an earlier visit is ignored.
 - A moment is idle if the last reply said that nothing more was waiting, or the last poll went unanswered. So a vehicle whose link is always busy and never drops a poll doesn't scan.
 - There's a poll between any two scans, except before the vehicle has its first point. A new point is polled before anything is scanned.

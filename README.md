@@ -48,7 +48,7 @@ A handover takes three wired hops. The new point hears a poll, holds fresh packe
 |-|-|-|
 | `Settings.margin_db`, `dwell` | 6 dB, 500 ms | How much better another point has to be, and for how long |
 | `Settings.smoothing` | 200 ms | Roughly how far back the smoothed signal looks |
-| `Settings.lost_after` | 60 ms | How long polls go unanswered before a link counts as lost. Make it span several polls, or two unlucky ones are enough. |
+| `Settings.lost_after`, `lost_polls` | 60 ms, 5 | How long polls go unanswered before a link counts as lost, and how many in a row. It takes both. |
 | `Settings.trial` | 1 s | A visit has failed if it brought no new packet, and is left as a lost link whose silence began less than this long after joining |
 | `Settings.avoid_for` | 30 s | How long a point is avoided after a failed visit, unless the vehicle joins it again. With 0 s, nothing is avoided. |
 | `Settings.scan_interval` | 20 ms | The least time between scans, while polls are answered |
@@ -92,7 +92,7 @@ On one core, bench/main.stet measured about 26 ns to take a packet from the gate
 
 **Roaming**
 - Every reply of the current visit and every scan that hears a point is a reading, however weak. It moves that point's smoothed signal toward it, by the time since the last reading as a share of `smoothing`, and at most all the way. A point that's new or has been forgotten starts at its reading. A handover keeps every signal as it was.
-- A link works from its handover on, except while the polls since its last reply have gone unanswered for `lost_after`. An empty reply counts, and one from an earlier visit doesn't.
+- A link works from its handover on, except while the polls since its last reply have gone unanswered for `lost_after` and number at least `lost_polls`. An empty reply counts, and one from an earlier visit doesn't.
 - A working link is left only for a point whose smoothed signal is better by the margin, and never within `dwell` of a moment when it wasn't. A lost link is left only for a point that has been heard since the silence began.
 - A point is avoided exactly when its latest visit failed, and was left less than `avoid_for` ago. A working link is never left for an avoided point.
 - `roam` does move when a point that was heard within `forget_after` has earned it, and takes the strongest such point that isn't avoided. If the link is lost and they're all avoided, it still moves, to the one that failed first.

@@ -11,7 +11,7 @@ pub type Reason = first_link | better_signal | link_lost
 pub data Handover { from: Point?, to: Point, reason: Reason }
 
 // A run of unanswered polls.
-data Silence { first: MonotonicTime, last: MonotonicTime }
+data Silence { first: MonotonicTime, last: MonotonicTime, polls: Size }
 
 pub type Vehicle {
   signals: Signals,
@@ -52,12 +52,14 @@ pub fn Vehicle.visit(self) -> Visit? {
   Visit { number: @visit_number, point: try @signals.serving?.point }
 }
 
-// Whether the vehicle has a link that hasn't been silent for `lost_after`. Silence is measured
-// between polls, so a break in polling doesn't lose the link unless the polls on both sides of it
-// go unanswered.
+// Whether the vehicle has a link that hasn't been silent for both `lost_after` and `lost_polls`.
+// Silence is measured between polls, so a break in polling doesn't lose the link unless the polls
+// on both sides of it go unanswered.
 pub fn Vehicle.has_working_link(self) -> Bool {
   @signals.serving is not none
-    and not (@silence is some(run) and run.last - run.first >= @signals.settings.lost_after)
+    and not (@silence is some(run)
+      and run.last - run.first >= @signals.settings.lost_after
+      and run.polls >= @signals.settings.lost_polls)
 }
 
 // The next poll to send. Report how it went with `receive` or `note_no_reply`.
@@ -121,7 +123,12 @@ pub fn Vehicle.receive<T: Owned + Copy>(
 }
 
 pub fn Vehicle.note_no_reply(edit self, now: MonotonicTime) {
-  @silence = Silence { first: @silence?.first else now, last: now }
+  if edit @silence is some(run) {
+    run.last = now
+    run.polls += 1
+  } else {
+    @silence = Silence { first: now, last: now, polls: 1 }
+  }
 
   // A failing link builds up a backlog. If that counted as busy, the vehicle would stop scanning
   // just when it needs another point.
@@ -338,5 +345,7 @@ pub spec fn Vehicle.is_timing(self, trial: MonotonicTime?, silence: MonotonicTim
 
 // Whether the vehicle's silence is the one made of polls that went unanswered at these times.
 pub spec fn Vehicle.is_silent_at(self, times: [MonotonicTime]) -> Bool {
-  @silence?.first == times.first() and @silence?.last == times.last()
+  @silence?.first == times.first()
+    and @silence?.last == times.last()
+    and (@silence?.polls else 0) == times.size
 }

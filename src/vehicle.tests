@@ -4,8 +4,9 @@ import ./helpers { at }
 const points: [Point; 6] = [0, 1, 2, 3, 4, 5]
 const unsmoothed = Settings { smoothing: 0s }
 
-// A vehicle that has joined point 0, at -70 dBm.
-fn joined(settings: Settings = unsmoothed) -> Vehicle {
+// A vehicle that has joined point 0, at -70 dBm. By default, time alone decides if its link is
+// lost.
+fn joined(settings: Settings = Settings { ..unsmoothed, lost_polls: 1 }) -> Vehicle {
   var vehicle = Vehicle.new(points, settings)
   vehicle.note_scan(0, -70, at(0s))
   expect vehicle.roam(at(0s)) == Handover { from: none, to: 0, reason: :first_link }
@@ -98,6 +99,25 @@ test "an idle link that drops a poll now and then still works, and keeps its mar
     expect vehicle.has_working_link() and vehicle.roam(now) is none
     _ = vehicle.receive(Reply<Int> { ..reply(1, 0, 1), packet: none }, -70, now)
   }
+}
+
+// Polls go unanswered 100 ms apart, from 0 ms on. Returns when the link is lost.
+fn loss_time(settings: Settings, reply_ms: Int?) -> Int? {
+  var vehicle = joined(settings)
+  for ms in 0..1000 by 50 {
+    if ms % 100 == 0 { vehicle.note_no_reply(at(1ms * ms)) }
+    if ms == reply_ms { _ = vehicle.receive(reply(1, 0, 1), -70, at(1ms * ms)) }
+    if not vehicle.has_working_link() { return ms }
+  }
+
+  none
+}
+
+test loss_time {
+  Settings {}, none                    => 400
+  Settings {}, 350                     => 800
+  Settings { lost_polls: 1 }, none     => 100
+  Settings { lost_after: 600ms }, none => 600
 }
 
 test "a strong link isn't left because a slow radio drops one poll in ten" {
