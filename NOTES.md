@@ -1,17 +1,14 @@
 # Notes
 
 ## Open questions
-- **Should a vehicle or the gateway be able to restart alone?** Here neither can, and nothing reports it. A restarted vehicle's visits look old, so it gets no packets. A restarted gateway's packets look old, so they're dropped as `stale` until its numbers catch up, and `missed` stays 0. Mending that takes a number for each start, in every message.
-- **Which wins, a brief pause or no loss?** If the end marker is late, they conflict. Here the pause ends at `max_pause`, and forwarded packets that come too late to be in order are dropped and counted. So one lost request or release can cost all that was waiting at the old point. After a lost release, those packets stay in its buffer, and only `missed` counts them. Sending both messages again during the pause would save them, for more wired traffic.
-- **When does a point serve a vehicle?** Here it's when the vehicle takes that point's packets. A point that hasn't been told of a handover can't know that, so after a timeout or a restart, `is_serving()` may be true at an old point too, until it's released, which may be never. Ruling that out would take a lease that runs out.
-- **How brief, how small and how much better?** SPEC.md gives no numbers, so they're all settings.
+- **Should the buffer cover two cut wires in a row?** With the defaults, a visit to a point with no wire takes about 260 ms, and the gateway goes on sending to the last point that had one. Its 32 places cover one such visit at 100 packets a second, but not two. The overflow is counted, and comes again every `avoid_for`. A shorter `wire_timeout` or a larger buffer would prevent it.
 
 ## Rules that must always hold
-1. A vehicle is served by at most one access point at a time.
+1. A vehicle is served by at most one access point at a time. A point serves a vehicle when the vehicle takes its packets.
 2. A vehicle gets its packets in the order that they were sent, and none twice.
 3. No packet vanishes at an access point. Each is delivered, forwarded, still waiting, or counted as dropped.
 4. An access point never keeps more of a vehicle's packets than its buffer allows.
-5. A handover never holds packets back for longer than the set pause, even if the old point is dead.
+5. A handover never holds packets back for longer than the set pause, even if the old point is dead. A brief pause wins over no loss, and what a late marker, or a lost request or release, costs must show in the counts or in `missed`.
 6. A working link is left only for one that has stayed better by the set margin, and isn't avoided.
 7. Avoiding points never leaves a vehicle on a lost link when there's a point that it may choose.
 8. A point that has had a wired message since its visit's first poll never keeps quiet for want of one.
@@ -32,4 +29,7 @@
 - A new point that gets no end marker asks the gateway again every `max_pause`, for as long as it's polled.
 - A poll that a quiet point doesn't answer still confirms packets, and can still end a pause. Packets that are being held back count as left to offer, so a point that has any doesn't go quiet.
 - The gateway answers such a retry with an end marker, and ignores a copy of the first request. So a point that restarts in the middle of a visit pauses for all of `max_pause`, and counts a timeout.
+- Forwarded packets that come too late to be in order are dropped, and counted as `stale`. After a lost release, the old point's packets stay in its buffer, and `missed` counts them once a later packet reaches the vehicle.
+- There's no lease. After a timeout or a restart, `is_serving()` may stay true at an old point until it's released, which may be never.
+- Only an access point may restart alone, as README.md describes. The defaults, and the cost of a very large buffer, are also as it gives them.
 - Each release gets its own end marker. A point that's left several times before its own marker comes keeps a few bytes for each, outside its buffer, until one does. After a lost marker, no pause ends until the vehicle stays at one point for `max_pause`.

@@ -128,6 +128,14 @@ test "a loud point whose wire is cut is tried once in 30 s" {
   expect site.visits() == [0, 1, 0, 1, 0] and site.moves[3].at == site.moves[2].at + 30s
 }
 
+test "two cut wires in a row overflow the buffer, and each packet that's missed was counted" {
+  unwired = Mast { level: -50, health: :has_no_wire }
+  var site = Site.new([Mast { level: -70 }, unwired, unwired])
+  site.run_until(5s)
+  expect site.visits() == [0, 1, 2, 0] and site.delivered + site.vehicle.missed == 499
+  expect site.vehicle.missed == 22 and site.sessions[0].counts().overflowed == 22
+}
+
 type Strength = Dbm where -90 <= it <= -40
 type Others = List<(Strength, Health)> where it.size <= 4
 
