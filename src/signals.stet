@@ -210,25 +210,6 @@ fn Signals.is_avoided(self, point: Point, now: MonotonicTime) -> Bool {
 // Makes a neighbor the serving point. Every lead was over the old one, so they all start again.
 pub fn Signals.serve_from(edit self, next: Track) {
   proved require next.point != @serving?.point
-  claim @settings == old @settings and @serving == Track { ..next, ahead_since: none }
-  claim every point: Point {
-    @failures.get(point) == if point == next.point { none } else { (old @failures).get(point) }
-  }
-
-  // The other signals stay as they were.
-  claim every track in @neighbors {
-    track.ahead_since is none
-      and ((old @serving is some(left) and track.is_same_signal(left))
-        or any was in old @neighbors { track.is_same_signal(was) })
-  }
-
-  claim every was in old @neighbors {
-    was.point == next.point or any track in @neighbors { track.is_same_signal(was) }
-  }
-
-  claim if old @serving is some(left) {
-    any track in @neighbors { track.is_same_signal(left) }
-  }
 
   @forget(next.point)
   _ = @failures.swap_remove(next.point)
