@@ -27,8 +27,8 @@
 - A full buffer drops the packet that arrives, whether it's fresh or forwarded.
 - Each point counts for itself, and counts a packet as delivered once at most. If the wire repeats a packet and the copies end at two points, both may count it.
 - A new point that gets no end marker asks the gateway again every `max_pause`, for as long as it's polled.
-- A poll that a quiet point doesn't answer still confirms packets, and can still end a pause. Packets that are being held back count as left to offer, so a point that has any doesn't go quiet.
 - The gateway answers such a retry with an end marker, and ignores a copy of the first request. So a point that restarts in the middle of a visit pauses for all of `max_pause`, and counts a timeout.
+- A poll that a quiet point doesn't answer still confirms packets, and can still end a pause. Packets that are being held back count as left to offer, so a point that has any doesn't go quiet.
 - Forwarded packets that come too late to be in order are dropped, and counted as `stale`. After a lost release, the old point's packets stay in its buffer, and `missed` counts them once a later packet reaches the vehicle.
 - There's no lease. After a timeout or a restart, `is_serving()` may stay true at an old point until it's released, which may be never.
 - Only an access point may restart alone, as README.md describes. The defaults, and the cost of a very large buffer, are also as it gives them.
