@@ -31,6 +31,7 @@ pub type Vehicle {
   pub readonly missed: Size = 0,
 }
   claim @missed <= @received
+  claim if @signals.serving is none { @visit_number == 0 }
   claim every pub method { @signals.settings == old @signals.settings }
   claim every pub method except [receive] { @received == old @received and @missed == old @missed }
   claim every pub method except [roam] { @visit() == (old self).visit() }
