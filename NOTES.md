@@ -1,17 +1,19 @@
 # Notes
 
 ## Open questions
-- **Should the buffer cover two cut wires in a row?** With the defaults, a visit to a point with no wire takes about 260 ms, and the gateway goes on sending to the last point that had one. Its 32 places cover one such visit at 100 packets a second, but not two. The overflow is counted, and comes again every `avoid_for`. A shorter `wire_timeout` or a larger buffer would prevent it.
+None.
 
 ## Rules that must always hold
 1. A vehicle is served by at most one access point at a time. A point serves a vehicle when the vehicle takes its packets.
-2. A vehicle gets its packets in the order that they were sent, and none twice.
-3. No packet vanishes at an access point. Each is delivered, forwarded, still waiting, or counted as dropped.
+2. A vehicle gets its packets in the order that they were sent, and none twice, across all restarts.
+3. No packet vanishes at an access point. Each is still waiting there, or is in exactly one of its counts.
 4. An access point never keeps more of a vehicle's packets than its buffer allows.
-5. A handover never holds packets back for longer than the set pause, even if the old point is dead. A brief pause wins over no loss, and what a late marker, or a lost request or release, costs must show in the counts or in `missed`.
+5. A handover never holds packets back for longer than the set pause, even if the old point is dead. A brief pause wins over no loss, and what a late marker, or a lost request or release, costs must show in the counts or in `missed`. Only the last packets before a restart can escape both, by staying in a buffer.
 6. A working link is left only for one that has stayed better by the set margin, and isn't avoided.
 7. Avoiding points never leaves a vehicle on a lost link when there's a point that it may choose.
 8. A point that has had a wired message since its visit's first poll never keeps quiet for want of one.
+9. A vehicle never gets a packet that was meant for another of its starts.
+10. After any restarts, a vehicle on a working link with sound wires gets new packets again, with nothing reset by hand.
 
 ## Other rules
 - A working link is one that answers polls, however weakly. It's lost only when its silence both spans `lost_after` and has `lost_polls` unanswered polls, and may then be left with no margin and no wait.
@@ -31,5 +33,11 @@
 - A poll that a quiet point doesn't answer still confirms packets, and can still end a pause. Packets that are being held back count as left to offer, so a point that has any doesn't go quiet.
 - Forwarded packets that come too late to be in order are dropped, and counted as `stale`. After a lost release, the old point's packets stay in its buffer, and `missed` counts them once a later packet reaches the vehicle.
 - There's no lease. After a timeout or a restart, `is_serving()` may stay true at an old point until it's released, which may be never.
-- Only an access point may restart alone, as README.md describes. The defaults, and the cost of a very large buffer, are also as it gives them.
+- The defaults, and the cost of a very large buffer, are as README.md gives them. They stand although two cut wires in a row overflow the buffer, since that loss is counted.
 - Each release gets its own end marker. A point that's left several times before its own marker comes keeps a few bytes for each, outside its buffer, until one does. After a lost marker, no pause ends until the vehicle stays at one point for `max_pause`.
+- Every visit of a vehicle's later start is later than every visit of an earlier one, so it joins any point by an ordinary handover. The gateway then numbers packets from 1 again, and counts one restart however far the number rose. Its first joining is no restart.
+- A packet is meant for the vehicle's start that the gateway knew of when sending it. No other start counts it in `missed`.
+- A point learns of a vehicle's later start from a poll for that point, or from any wired message that names it, even a release that it otherwise ignores. It then serves no earlier start and ignores their polls. Their packets, waiting or arriving later, are `abandoned`, even one that the vehicle took and hadn't confirmed. Their releases and end markers still count, since the new start's marker may be waiting for those.
+- Once a visit's end marker has come, the point checks in at each poll that's `check_in_interval` or more after it last asked. A check-in is no pause and no timeout, and never makes the point go quiet. It's a copy of the visit's first request, so a gateway that knows of the visit doesn't answer.
+- A new gateway can't send until a request or a check-in comes, and numbers packets from 1. It can't release a point that it never knew of.
+- All of an earlier gateway's packets come before a later one's. They're still delivered and forwarded until the vehicle has had a later packet, and then they're `stale`. `missed` carries on, and counts the numbers skipped within each start of the gateway, from 1.
