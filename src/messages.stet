@@ -27,7 +27,8 @@ pub type Message<T: Owned + Copy> =
 pub data Envelope<T: Owned + Copy> { to: Visit, message: Message<T> }
 
 // An access point's request for the vehicle's packets. `is_retry` says that its pause has run out
-// with no end marker, which tells this apart from a first request that the wire repeated.
+// with no end marker, which tells this apart from a first request that the wire repeated. A
+// check-in is a copy of the first request.
 pub data Request { visit: Visit, is_retry: Bool }
 
 // What an access point sends over the wired network. A request is for the gateway's `Route.switch`.

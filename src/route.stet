@@ -33,7 +33,8 @@ pub fn Route.send(edit self, take payload: T) -> Envelope<T> fails NotAttached {
 }
 
 // Handles an access point's request for the vehicle's packets, and returns the message to send.
-// It returns none for a request that a later visit has overtaken, or that the wire has repeated.
+// It returns none for a request that a later visit has overtaken, and for a copy of one that it has
+// had, such as a check-in.
 pub fn Route.switch(edit self, request: Request) -> Envelope<T>? {
   spec asked = request.visit
 

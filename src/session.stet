@@ -13,7 +13,9 @@ pub data Limits {
   // How long a visit may go with no wired message before the point stops answering its polls. Set
   // this above a handover's wired hops, and below the vehicle's `trial`.
   wire_timeout: Wait = 200ms,
-} where max_pause > 0s
+  // How often to remind the gateway where the vehicle is, in case the gateway has restarted.
+  check_in_interval: Duration = 1s,
+} where max_pause > 0s and check_in_interval > 0s
 
 // The number of a visit that's over, and the visit that the gateway moved on to.
 data Release { ended: Size, next: Visit }
@@ -27,6 +29,7 @@ pub type Session<T: Owned + Copy> {
   pub readonly point: Point,
   max_pause: Duration,
   wire_timeout: Wait,
+  check_in_interval: Duration,
   buffer: Buffer<T>,
   visit: Size = 0,   // The number of the vehicle's latest visit here, or 0 before its first.
   routed: Size = 0,  // The latest visit that a wired message was addressed to.
@@ -47,6 +50,7 @@ pub type Session<T: Owned + Copy> {
     @point == old @point
       and @max_pause == old @max_pause
       and @wire_timeout == old @wire_timeout
+      and @check_in_interval == old @check_in_interval
       and @buffer.capacity == old @buffer.capacity
   }
   claim every pub method except [answer] {
@@ -68,6 +72,7 @@ pub type Session<T: Owned + Copy> {
   claim every pub method except [receive, next_outgoing] { @owed.items() == (old @owed).items() }
   claim every pub method except [answer, receive] { @wire == old @wire }
   claim if @wire is :given_up { @buffer.packets.size == 0 }  // Keeping quiet holds no packet back.
+  claim if @marked == @visit { @wire is :heard }  // So no unanswered check-in makes it go quiet.
   claim @marked <= @visit
   claim if @release is some(release) { release.ended < release.next.number }
   claim every owed in @owed {
@@ -87,11 +92,13 @@ pub fn Session.new(point: Point, limits: Limits = Limits {}) -> Session<T> {
   claim result.buffer.confirmed == 0 and result.buffer.counts == Counts {}
   claim result.visit == 0 and result.routed == 0 and result.timeouts == 0 and result.release is none
   claim result.wire_timeout == limits.wire_timeout and result.wire is :heard
+  claim result.check_in_interval == limits.check_in_interval
 
   Session {
     point,
     max_pause: limits.max_pause,
     wire_timeout: limits.wire_timeout,
+    check_in_interval: limits.check_in_interval,
     buffer: Buffer<T>.new(limits.capacity),
   }
 }
@@ -122,6 +129,8 @@ pub fn Session.answer(edit self, poll: Poll, now: MonotonicTime) -> Reply<T>? {
   spec is_new_visit = poll.visit.number > old @visit
   spec is_overdue =
     not is_new_visit and old @marked < old @visit and now - old @asked_at >= old @max_pause
+  spec is_check_in =
+    not is_new_visit and old @marked == old @visit and now - old @asked_at >= old @check_in_interval
 
   // Only the point that was polled answers, and not once it has been told that the visit is over.
   claim (result is not none) == (is_current and @wire is not :given_up)
@@ -143,12 +152,12 @@ pub fn Session.answer(edit self, poll: Poll, now: MonotonicTime) -> Reply<T>? {
     @is_holding == (is_new_visit or (old @is_holding and now - old @asked_at < @max_pause))
   }
 
-  // The gateway is asked at the start of a visit, and again each time that its marker is overdue.
-  // A pause that ends with no marker is one timeout, and nothing else is.
+  // The gateway is asked at the start of a visit, and again each time that its marker is overdue or
+  // a check-in is due. A pause that ends with no marker is one timeout, and nothing else is.
   claim if is_current {
     @visit == poll.visit.number
       and @timeouts == old @timeouts + (if old @is_holding and is_overdue { 1 } else { 0 })
-      and if is_new_visit or is_overdue {
+      and if is_new_visit or is_overdue or is_check_in {
         @asked_at == now and @request == Request { visit: poll.visit, is_retry: is_overdue }
       } else {
         @asked_at == old @asked_at and @request == old @request
@@ -196,6 +205,10 @@ pub fn Session.answer(edit self, poll: Poll, now: MonotonicTime) -> Reply<T>? {
     // It may be the request that was lost, and then no packet would ever come here.
     @asked_at = now
     @request = Request { visit: poll.visit, is_retry: true }
+  } else if @marked == @visit and now - @asked_at >= @check_in_interval {
+    // A gateway that has restarted can't send until it's told where the vehicle is.
+    @asked_at = now
+    @request = Request { visit: poll.visit, is_retry: false }
   }
 
   @buffer.confirm(poll.received)

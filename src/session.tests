@@ -229,3 +229,26 @@ test "a point can go quiet in the middle of a long pause, which still times out"
   expect session.answer(poll(1, 0), at(1s)) is none and session.timeouts == 1
   expect session.drain() == [request_for(1, is_retry: true)]
 }
+
+test "once its marker has come a point checks in, with no pause, timeout or quiet" {
+  var session = serving([])
+  for (elapsed, requests) in [(999ms, 0), (1s, 1), (1999ms, 0), (1h, 1), (1h + 999ms, 0)] {
+    expect session.answer(poll(1, 0), at(elapsed))?.has_more == false
+    expect session.drain() == List.filled(requests, request_for(1))
+    expect session.is_serving() and session.timeouts == 0
+  }
+}
+
+test "check-ins wait for the marker, and are timed from the last retry" {
+  var session = Session<Int>.new(here, Limits { check_in_interval: 10ms })
+  for (elapsed, requests) in [(0ms, 1), (49ms, 0), (50ms, 1)] {
+    _ = session.offer(poll(1, 0), elapsed)
+    expect session.drain() == List.filled(requests, request_for(1, is_retry: elapsed > 0s))
+  }
+
+  session.hand(1, :end_marker)
+  for (elapsed, requests) in [(59ms, 0), (60ms, 1)] {
+    _ = session.offer(poll(1, 0), elapsed)
+    expect session.drain() == List.filled(requests, request_for(1))
+  }
+}

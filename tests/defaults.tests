@@ -2,7 +2,8 @@
 import roaming { Envelope, Limits, Packet, Session, Settings, Vehicle, Visit }
 
 test "the defaults are the documented ones" {
-  expect Limits {} == Limits { capacity: 32, max_pause: 50ms, wire_timeout: 200ms }
+  expect Limits {}
+    == Limits { capacity: 32, max_pause: 50ms, wire_timeout: 200ms, check_in_interval: 1s }
   expect Settings {} == Settings {
     margin_db: 6,
     dwell: 500ms,
