@@ -33,6 +33,8 @@ pub type Counts = buffer.Counts
 
 // What the caller carries between them.
 pub type Point = messages.Point
+pub type Start = messages.Start
+pub type Serial = messages.Serial
 pub type Visit = messages.Visit
 pub type Packet<T: Owned + Copy> = messages.Packet<T>
 pub type Poll = messages.Poll

@@ -1,6 +1,6 @@
 // One vehicle's undelivered packets at one access point. They're kept in the order that they were
 // sent, so forwarded packets go ahead of the fresh ones that were held back for them.
-import ./messages { Packet }
+import ./messages { Packet, Serial, no_serial }
 
 pub type Capacity = Size where it >= 1
 
@@ -17,21 +17,28 @@ pub type Buffer<T: Owned + Copy> {
   pub readonly capacity: Capacity,
   pub readonly packets: Deque<Packet<T>>,
   // The last packet that the vehicle has confirmed.
-  pub readonly confirmed: Size = 0,
+  pub readonly confirmed: Serial = no_serial,
   // The last packet that was counted as delivered here.
-  last_delivered: Size = 0,
+  last_delivered: Serial = no_serial,
   pub readonly counts: Counts = Counts {},
 }
   claim @packets.size <= @capacity
   claim @counts.arrived
     == @packets.size + @counts.delivered + @counts.forwarded + @counts.overflowed + @counts.stale
-  claim @counts.delivered <= @last_delivered <= @confirmed
+  claim @last_delivered <= @confirmed
   claim is_in_order(@packets.items(), @confirmed)
 
-spec fn is_in_order<T: Owned + Copy>(packets: [Packet<T>], confirmed: Int) -> Bool {
+  // Each delivery that's counted is of a later packet than the last, so none is counted twice.
+  claim every pub method {
+    @last_delivered >= old @last_delivered
+      and @counts.delivered
+        == old @counts.delivered + if @last_delivered > old @last_delivered { 1 } else { 0 }
+  }
+
+spec fn is_in_order<T: Owned + Copy>(packets: [Packet<T>], confirmed: Serial) -> Bool {
   every i in 0..packets.size {
-    packets[i].sequence > confirmed
-      and every j in 0..i { packets[j].sequence < packets[i].sequence }
+    packets[i].serial() > confirmed
+      and every j in 0..i { packets[j].serial() < packets[i].serial() }
   }
 }
 
@@ -39,8 +46,8 @@ spec fn is_in_order<T: Owned + Copy>(packets: [Packet<T>], confirmed: Int) -> Bo
 // counted as an overflow if there's none, and the other packets stay as they were.
 pub spec fn Buffer.has_taken(self, was: Buffer<T>, packet: Packet<T>) -> Bool {
   before = was.packets.items()
-  is_new = packet.sequence > was.confirmed
-    and every kept in before { kept.sequence != packet.sequence }
+  is_new = packet.serial() > was.confirmed
+    and every kept in before { kept.serial() != packet.serial() }
   @counts.overflowed
       == was.counts.overflowed + (if is_new and before.size == @capacity { 1 } else { 0 })
     and if is_new and before.size < @capacity {
@@ -53,18 +60,18 @@ pub spec fn Buffer.has_taken(self, was: Buffer<T>, packet: Packet<T>) -> Bool {
 }
 
 // Whether this buffer is `was` without the packets up to `received`. None of them is an overflow.
-pub spec fn Buffer.has_let_go(self, was: Buffer<T>, received: Int) -> Bool {
+pub spec fn Buffer.has_let_go(self, was: Buffer<T>, received: Serial) -> Bool {
   before = was.packets.items()
   @counts == Counts { ..was.counts, delivered: @counts.delivered, stale: @counts.stale }
     and @packets.size <= before.size
     and identical(@packets.items(), before[before.size - @packets.size..])
-    and every i in 0..before.size - @packets.size { before[i].sequence <= received }
+    and every i in 0..before.size - @packets.size { before[i].serial() <= received }
 }
 
 // All of the buffer's memory is set aside here.
 pub fn Buffer.new(capacity: Capacity) -> Buffer<T> {
   claim result.capacity == capacity and result.packets.size == 0 and result.counts == Counts {}
-  claim result.confirmed == 0
+  claim result.confirmed == no_serial
 
   var packets = Deque<Packet<T>>()
   packets.reserve(capacity)
@@ -77,17 +84,18 @@ pub fn Buffer.add(edit self, take packet: Packet<T>) {
   claim @capacity == old @capacity and @confirmed == old @confirmed
   claim @has_taken(old self, old packet)
 
+  serial = packet.serial()
+
   // A packet usually belongs at the back, so the search starts there.
   var at = @packets.size
-  while at > 0 and @packets[at - 1].sequence > packet.sequence { at -= 1 }
+  while at > 0 and @packets[at - 1].serial() > serial { at -= 1 }
 
   @counts.arrived += 1
-  if packet.sequence == @confirmed and @last_delivered < @confirmed {
+  if serial == @confirmed and @last_delivered < @confirmed {
     // The old point delivered it, and the vehicle left before saying so.
     @counts.delivered += 1
     @last_delivered = @confirmed
-  } else if packet.sequence <= @confirmed
-      or (at > 0 and @packets[at - 1].sequence == packet.sequence) {
+  } else if serial <= @confirmed or (at > 0 and @packets[at - 1].serial() == serial) {
     @counts.stale += 1
   } else if @packets.size == @capacity {
     @counts.overflowed += 1
@@ -99,16 +107,16 @@ pub fn Buffer.add(edit self, take packet: Packet<T>) {
 }
 
 // Lets go of every packet up to the last one that the vehicle has received.
-pub fn Buffer.confirm(edit self, received: Size) {
+pub fn Buffer.confirm(edit self, received: Serial) {
   claim @confirmed == max(old @confirmed, received)
   claim @has_let_go(old self, received)
 
-  while @packets.size > 0 and @packets[0].sequence < received {
+  while @packets.size > 0 and @packets[0].serial() < received {
     @counts.stale += 1
     @packets.pop_front()
   }
 
-  if @packets.size > 0 and @packets[0].sequence == received {
+  if @packets.size > 0 and @packets[0].serial() == received {
     @counts.delivered += 1
     @last_delivered = received
     @packets.pop_front()

@@ -20,9 +20,20 @@ test "a full buffer drops what arrives, and counts it" {
 
 test "a packet that the vehicle already has takes no room, and isn't an overflow" {
   var buffer = filled(1, [6])
-  buffer.confirm(5)
+  buffer.confirm(Serial { start: 1, number: 5 })
   buffer.add(Packet { sequence: 5, payload: 50 })
   expect buffer.counts == Counts { arrived: 2, delivered: 1 }
+}
+
+test "an earlier gateway's packets go first, until the vehicle has had a later one" {
+  var buffer = Buffer<Int>.new(4)
+  buffer.add(Packet { sequence: 1, payload: 0, gateway_start: 2 })
+  for sequence in [7, 1] { buffer.add(Packet { sequence, payload: 0 }) }
+  expect sequences_in(buffer) == [1, 7, 1] and buffer.forward()?.gateway_start == 1
+
+  buffer.confirm(Serial { start: 2, number: 1 })
+  buffer.add(Packet { sequence: 8, payload: 0 })
+  expect buffer.counts == Counts { arrived: 4, delivered: 1, forwarded: 1, stale: 2 }
 }
 
 type Small = Int where 1 <= it <= 12
@@ -39,7 +50,7 @@ test "it agrees with a plain list" (capacity: Small, steps: List<Step>) {
         if kept.has(sequence) { counts.stale += 1 } else { kept.push(sequence) }
       }
       :confirm(received) => {
-        buffer.confirm(received)
+        buffer.confirm(Serial { start: 1, number: received })
         confirmed = max(confirmed, received)
       }
       :forward => {

@@ -3,16 +3,31 @@
 // An access point's number.
 pub type Point = u16
 
+// Which start of a vehicle or of the gateway this is. The caller raises it at each restart.
+pub type Start = u32 where it >= 1
+
+// A number that goes on rising across restarts, although each start counts from 1 again.
+pub data Serial { start: Start, number: Size }
+
+Serial is Ordered
+
+// This comes before every serial that's given out.
+pub const no_serial = Serial { start: 1, number: 0 }
+
 // One stay at an access point. A vehicle numbers its visits from 1, so that a message about an
 // earlier one can be told apart, even if the vehicle has come back to the same point.
 pub data Visit { number: Size, point: Point }
 
-// The gateway numbers each vehicle's packets from 1.
-pub data Packet<T: Owned + Copy> { sequence: Size, payload: T }
+// Each start of the gateway numbers a vehicle's packets from 1.
+pub data Packet<T: Owned + Copy> { sequence: Size, payload: T, gateway_start: Start = 1 }
 
-// Sent by radio. It asks for the packet after `received`, and confirms that one. The first poll of
-// a visit also joins the access point.
-pub data Poll { visit: Visit, received: Size }
+pub fn Packet.serial(self) -> Serial { Serial { start: @gateway_start, number: @sequence } }
+
+// Sent by radio. It confirms the packet numbered `received` by that start of the gateway, and asks
+// for the next. The first poll of a visit also joins the access point.
+pub data Poll { visit: Visit, received: Size, gateway_start: Start = 1 }
+
+pub fn Poll.confirmed(self) -> Serial { Serial { start: @gateway_start, number: @received } }
 
 // The answer to a poll. `has_more` says that other packets are waiting or being held back.
 pub data Reply<T: Owned + Copy> { visit: Visit, packet: Packet<T>?, has_more: Bool }

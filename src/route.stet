@@ -1,8 +1,13 @@
 // The gateway's side of a handover.
-import ./messages { Envelope, Packet, Request, Visit }
+import ./messages { Envelope, Packet, Request, Start, Visit }
 
 // What the gateway keeps for one vehicle: where it is, and how many packets it has been sent.
-pub type Route<T: Owned + Copy> { pub readonly visit: Visit?, pub readonly sent: Size }
+pub type Route<T: Owned + Copy> {
+  pub readonly start: Start,
+  pub readonly visit: Visit?,
+  pub readonly sent: Size,
+}
+  claim every pub method { @start == old @start }
 
 pub data NotAttached {}
 
@@ -10,10 +15,11 @@ NotAttached is Shown {
   fn text(self) -> Text { "the vehicle hasn't joined an access point yet" }
 }
 
-pub fn Route.new() -> Route<T> {
-  claim result.visit is none and result.sent == 0
+// `start` has to be higher than it was each time before.
+pub fn Route.new(start: Start = 1) -> Route<T> {
+  claim result.start == start and result.visit is none and result.sent == 0
 
-  Route { visit: none, sent: 0 }
+  Route { start, visit: none, sent: 0 }
 }
 
 // Numbers a packet, and addresses it to the vehicle's access point.
@@ -24,12 +30,16 @@ pub fn Route.send(edit self, take payload: T) -> Envelope<T> fails NotAttached {
     result.to == @visit
       and result.message is :packet(packet)
       and packet.sequence == @sent
+      and packet.gateway_start == @start
       and identical(packet.payload, old payload)
   }
 
   visit = @visit else fail NotAttached {}
   @sent += 1
-  Envelope { to: visit, message: :packet(Packet { sequence: @sent, payload }) }
+  Envelope {
+    to: visit,
+    message: :packet(Packet { sequence: @sent, payload, gateway_start: @start }),
+  }
 }
 
 // Handles an access point's request for the vehicle's packets, and returns the message to send.

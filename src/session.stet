@@ -4,7 +4,7 @@
 // gateway releases the old point, which forwards what it still has and then an end marker. That
 // ends the hold.
 import ./buffer { Buffer, Capacity, Counts }
-import ./messages { Envelope, Outgoing, Point, Poll, Reply, Request, Visit }
+import ./messages { Envelope, Outgoing, Point, Poll, Reply, Request, Visit, no_serial }
 import ./settings { Wait }
 
 pub data Limits {
@@ -89,7 +89,7 @@ pub type Session<T: Owned + Copy> {
 
 pub fn Session.new(point: Point, limits: Limits = Limits {}) -> Session<T> {
   claim result.buffer.capacity == limits.capacity and result.max_pause == limits.max_pause
-  claim result.buffer.confirmed == 0 and result.buffer.counts == Counts {}
+  claim result.buffer.confirmed == no_serial and result.buffer.counts == Counts {}
   claim result.visit == 0 and result.routed == 0 and result.timeouts == 0 and result.release is none
   claim result.wire_timeout == limits.wire_timeout and result.wire is :heard
   claim result.check_in_interval == limits.check_in_interval
@@ -172,7 +172,7 @@ pub fn Session.answer(edit self, poll: Poll, now: MonotonicTime) -> Reply<T>? {
       } else {
         reply.packet is some(packet)
           and identical(packet, @buffer.packets.items()[0])
-          and packet.sequence > poll.received
+          and packet.serial() > poll.confirmed()
       }
   }
 
@@ -184,8 +184,8 @@ pub fn Session.answer(edit self, poll: Poll, now: MonotonicTime) -> Reply<T>? {
   claim if result is some(reply) { reply.has_more == (@is_holding or @buffer.packets.size > 1) }
 
   claim if is_current {
-    @buffer.confirmed == max(old @buffer.confirmed, poll.received)
-      and @buffer.has_let_go(old @buffer, poll.received)
+    @buffer.confirmed == max(old @buffer.confirmed, poll.confirmed())
+      and @buffer.has_let_go(old @buffer, poll.confirmed())
   }
 
   claim if not is_current { identical(self, old self) }
@@ -211,7 +211,7 @@ pub fn Session.answer(edit self, poll: Poll, now: MonotonicTime) -> Reply<T>? {
     @request = Request { visit: poll.visit, is_retry: false }
   }
 
-  @buffer.confirm(poll.received)
+  @buffer.confirm(poll.confirmed())
 
   // Replies would keep the vehicle at a point whose wire may be cut.
   if @wire is :unheard(since) and now - since >= @wire_timeout and @waiting() == 0 {

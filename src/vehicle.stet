@@ -1,7 +1,7 @@
 // The vehicle's side of a handover. It decides when to move, and takes packets only from the point
 // that it chose last.
 import ./followers { Followers }
-import ./messages { Packet, Point, Poll, Reply, Visit }
+import ./messages { Packet, Point, Poll, Reply, Start, Visit }
 import ./scanner { Scanner }
 import ./settings { Dbm, Settings }
 import ./signals { Failure, Signals, Track }
@@ -25,15 +25,19 @@ pub type Vehicle {
   // When this visit began, until it brings a new packet.
   on_trial_since: MonotonicTime? = none,
   silence: Silence? = none,
-  // The number of the last packet that was handed to the caller.
+  // The number of the last packet that was handed to the caller, and which start of the gateway
+  // sent it.
   pub readonly received: Size = 0,
-  // How many packets before that one never came.
+  pub readonly gateway_start: Start = 1,
+  // How many numbers the packets have skipped, within each start of the gateway.
   pub readonly missed: Size = 0,
 }
-  claim @missed <= @received
+  claim if @gateway_start == 1 { @missed <= @received }
   claim if @signals.serving is none { @visit_number == 0 }
   claim every pub method { @signals.settings == old @signals.settings }
-  claim every pub method except [receive] { @received == old @received and @missed == old @missed }
+  claim every pub method except [receive] {
+    @received == old @received and @gateway_start == old @gateway_start and @missed == old @missed
+  }
   claim every pub method except [roam] { @visit() == (old self).visit() }
   claim every pub method except [receive, note_scan, roam] { @signals == old @signals }
   claim every pub method except [roam] { identical(@signals.failures, old @signals.failures) }
@@ -44,6 +48,7 @@ pub type Vehicle {
 // `points` lists the access points to scan for.
 pub fn Vehicle.new(points: [Point], settings: Settings = Settings {}) -> Vehicle {
   claim result.signals.settings == settings and result.received == 0
+  claim result.gateway_start == 1 and result.missed == 0
 
   Vehicle { signals: Signals.new(settings), scanner: Scanner.new(points) }
 }
@@ -66,9 +71,12 @@ pub fn Vehicle.has_working_link(self) -> Bool {
 // The next poll to send. Report how it went with `receive` or `note_no_reply`.
 pub fn Vehicle.poll(self) -> Poll? {
   // A point lets go of whatever a poll confirms, so it mustn't confirm more than has come.
-  claim result?.visit == @visit() and if result is some(next) { next.received == @received }
+  claim result?.visit == @visit()
+  claim if result is some(next) {
+    next.received == @received and next.gateway_start == @gateway_start
+  }
 
-  Poll { visit: try @visit(), received: @received }
+  Poll { visit: try @visit(), received: @received, gateway_start: @gateway_start }
 }
 
 // Takes a reply and the strength that it was heard at, and returns its packet if that's a new one.
@@ -82,15 +90,22 @@ pub fn Vehicle.receive<T: Owned + Copy>(
   claim (result is not none)
     == (old reply.visit == @visit()
       and old reply.packet is some(offered)
-      and offered.sequence > old @received)
+      and offered.gateway_start >= old @gateway_start
+      and offered.sequence
+        > if offered.gateway_start == old @gateway_start { old @received } else { 0 })
 
   claim if result is some(taken) {
     identical(result, old reply.packet)
       and @received == taken.sequence
-      and @received - @missed == old @received - old @missed + 1
+      and @gateway_start == taken.gateway_start
+      and @missed - old @missed
+        == @received - 1 - (if @gateway_start == old @gateway_start { old @received } else { 0 })
       and @on_trial_since is none
   } else {
-    @received == old @received and @missed == old @missed and @on_trial_since == old @on_trial_since
+    @received == old @received
+      and @gateway_start == old @gateway_start
+      and @missed == old @missed
+      and @on_trial_since == old @on_trial_since
   }
 
   // Every reply of the current visit ends a silence and is a reading, even if it's weak or has no
@@ -116,9 +131,11 @@ pub fn Vehicle.receive<T: Owned + Copy>(
   @last_answered = reply.visit.point
 
   packet = try take reply.packet
-  if packet.sequence <= @received { return none }
-  @missed += packet.sequence - @received - 1
+  previous = if packet.gateway_start == @gateway_start { @received } else { 0 }
+  if packet.gateway_start < @gateway_start or packet.sequence <= previous { return none }
+  @missed += packet.sequence - previous - 1
   @received = packet.sequence
+  @gateway_start = packet.gateway_start
   @on_trial_since = none
   packet
 }

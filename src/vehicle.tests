@@ -40,6 +40,25 @@ test "each packet is handed over once and in order, and gaps are counted" {
   expect vehicle.missed == 2 and vehicle.poll()?.received == 5
 }
 
+test "each start of the gateway comes after the last, and its gaps are counted from 1" {
+  var vehicle = joined()
+  for (gateway_start, sequence, is_new, missed) in [
+    (1, 5, true, 4),
+    (2, 0, false, 4),
+    (2, 1, true, 4),
+    (1, 6, false, 4),
+    (9, 3, true, 6),
+    (9, 3, false, 6),
+    (9, 5, true, 7),
+  ] {
+    packet = Packet { sequence, payload: 0, gateway_start: Start(gateway_start) }
+    taken = vehicle.receive(Reply { ..reply(1, 0, 1), packet }, -70, at(0s))
+    expect (taken is not none) == is_new and vehicle.missed == missed
+  }
+
+  expect vehicle.poll()?.received == 5 and vehicle.poll()?.gateway_start == 9
+}
+
 test "after a handover, only the new point is polled and listened to" {
   var vehicle = joined()
   for elapsed in [0s, 500ms] { vehicle.note_scan(1, -60, at(elapsed)) }
