@@ -1,7 +1,7 @@
 // Laws about runs of calls. This file is only here for its proofs.
 part proofs/avoidance, proofs/one_point, proofs/one_ready, proofs/quiet
 
-import ./src/messages { Envelope, Point, Poll, Reply, Request, Visit }
+import ./src/messages { Envelope, Point, Poll, Reply, Request, Start, Visit }
 import ./src/route { Route }
 import ./src/session { Limits, Session }
 import ./src/settings { Dbm, Settings }
@@ -46,14 +46,15 @@ pub fn leaves_working_link(
 pub fn link_follows_polls(
   points: [Point],
   settings: Settings,
+  start: Start,
   calls: [(Call, MonotonicTime)],
 ) -> Bool {
   claim result
 
-  var vehicle = Vehicle.new(points, settings)
+  var vehicle = Vehicle.new(points, settings, start)
   var visit: Visit? = none, unanswered = List<MonotonicTime>()
   for (call, now) in calls {
-    invariant vehicle.settings() == settings and vehicle.visit() == visit
+    invariant vehicle.settings() == settings and vehicle.start == start and vehicle.visit() == visit
     invariant vehicle.is_silent_at(unanswered)
 
     match call {
@@ -68,7 +69,7 @@ pub fn link_follows_polls(
       :next_scan => _ = vehicle.next_scan(now)
       :note_scan(scanned, reading) => vehicle.note_scan(scanned, reading, now)
       :roam => if vehicle.roam(now) is some(handover) {
-        visit = Visit { number: (visit?.number else 0) + 1, point: handover.to }
+        visit = Visit { number: (visit?.number else 0) + 1, point: handover.to, start }
         unanswered.clear()
       }
     }

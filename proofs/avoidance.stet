@@ -6,12 +6,13 @@ part of proved
 pub fn returns_too_soon(
   points: [Point],
   settings: Settings,
+  start: Start,
   point: Point,
   calls: [(Call, MonotonicTime)],
 ) -> Bool {
   claim not result
 
-  var vehicle = Vehicle.new(points, settings)
+  var vehicle = Vehicle.new(points, settings, start)
   var joined_at: MonotonicTime? = none, silent_since: MonotonicTime? = none, has_packet = false
   var failed_at: MonotonicTime? = none
   for (call, now) in calls {

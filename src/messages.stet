@@ -15,10 +15,13 @@ Serial is Ordered
 pub const no_serial = Serial { start: 1, number: 0 }
 
 // One stay at an access point. A vehicle numbers its visits from 1, so that a message about an
-// earlier one can be told apart, even if the vehicle has come back to the same point.
-pub data Visit { number: Size, point: Point }
+// earlier one can be told apart, even if the vehicle has come back to the same point. Each
+// start of the vehicle numbers them afresh, and they come after all those of its earlier starts.
+pub data Visit { number: Size, point: Point, start: Start = 1 }
 
-// Each start of the gateway numbers a vehicle's packets from 1.
+pub fn Visit.serial(self) -> Serial { Serial { start: @start, number: @number } }
+
+// Each start of the gateway numbers the packets for each start of a vehicle from 1.
 pub data Packet<T: Owned + Copy> { sequence: Size, payload: T, gateway_start: Start = 1 }
 
 pub fn Packet.serial(self) -> Serial { Serial { start: @gateway_start, number: @sequence } }
@@ -38,7 +41,8 @@ pub type Message<T: Owned + Copy> =
   | release(Visit)  // The gateway has stopped sending here, and this is where the vehicle went.
   | end_marker      // The point before this one has forwarded all that it had.
 
-// A message for the access point `to.point`, about the vehicle's visit there.
+// A message for the access point `to.point`, about the vehicle's visit there. A packet is meant
+// for that visit's start of the vehicle, and no other.
 pub data Envelope<T: Owned + Copy> { to: Visit, message: Message<T> }
 
 // An access point's request for the vehicle's packets. `is_retry` says that its pause has run out

@@ -35,3 +35,23 @@ test "a retry switches the route if the first request was lost" {
   expect route.switch(ask(second, is_retry: true))
     == Envelope { to: first, message: :release(second) }
 }
+
+test "a later start of the vehicle is one restart, and its packets are numbered from 1" {
+  var route = Route<Text>.new()
+  _ = route.switch(ask(second))
+  _ = route.send("lift")
+  again = Visit { number: 1, point: 3, start: each(2, 4_294_967_295) }
+  expect route.switch(ask(again)) == Envelope { to: second, message: :release(again) }
+  expect route.send("go")
+    == Envelope { to: again, message: :packet(Packet { sequence: 1, payload: "go" }) }
+
+  expect route.switch(ask(Visit { number: 9, point: 7 }, each(false, true))) is none
+  _ = route.switch(ask(Visit { ..again, number: 2 }))
+  expect route.restarts == 1 and route.sent == 1
+}
+
+test "the first joining is no restart, whichever start it is" {
+  var route = Route<Text>.new()
+  _ = route.switch(ask(Visit { ..first, start: 5 }))
+  expect route.restarts == 0
+}

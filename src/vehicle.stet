@@ -14,6 +14,7 @@ pub data Handover { from: Point?, to: Point, reason: Reason }
 data Silence { first: MonotonicTime, last: MonotonicTime, polls: Size }
 
 pub type Vehicle {
+  pub readonly start: Start,
   signals: Signals,
   scanner: Scanner,
   followers: Followers = Followers.new(),
@@ -34,7 +35,9 @@ pub type Vehicle {
 }
   claim if @gateway_start == 1 { @missed <= @received }
   claim if @signals.serving is none { @visit_number == 0 }
-  claim every pub method { @signals.settings == old @signals.settings }
+  claim every pub method {
+    @start == old @start and @signals.settings == old @signals.settings
+  }
   claim every pub method except [receive] {
     @received == old @received and @gateway_start == old @gateway_start and @missed == old @missed
   }
@@ -45,17 +48,18 @@ pub type Vehicle {
   claim every pub method except [receive, note_no_reply, roam] { @silence == old @silence }
   claim every pub method except [receive, note_no_reply] { old @is_idle or not @is_idle }
 
-// `points` lists the access points to scan for.
-pub fn Vehicle.new(points: [Point], settings: Settings = Settings {}) -> Vehicle {
+// `points` lists the access points to scan for. `start` has to be higher than it was each time
+// before.
+pub fn Vehicle.new(points: [Point], settings: Settings = Settings {}, start: Start = 1) -> Vehicle {
   claim result.signals.settings == settings and result.received == 0
-  claim result.gateway_start == 1 and result.missed == 0
+  claim result.start == start and result.gateway_start == 1 and result.missed == 0
 
-  Vehicle { signals: Signals.new(settings), scanner: Scanner.new(points) }
+  Vehicle { start, signals: Signals.new(settings), scanner: Scanner.new(points) }
 }
 
 // The vehicle's stay at its access point, or none before it has found one.
 pub fn Vehicle.visit(self) -> Visit? {
-  Visit { number: @visit_number, point: try @signals.serving?.point }
+  Visit { number: @visit_number, point: try @signals.serving?.point, start: @start }
 }
 
 // Whether the vehicle has a link that hasn't been silent for both `lost_after` and `lost_polls`.

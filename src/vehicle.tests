@@ -59,6 +59,14 @@ test "each start of the gateway comes after the last, and its gaps are counted f
   expect vehicle.poll()?.received == 5 and vehicle.poll()?.gateway_start == 9
 }
 
+test "a reply to an earlier start is ignored, even for the same visit number and point" {
+  var vehicle = Vehicle.new(points, start: 2)
+  vehicle.note_scan(0, -70, at(0s))
+  vehicle.roam(at(0s))
+  expect vehicle.poll()?.visit == Visit { number: 1, point: 0, start: 2 }
+  expect vehicle.receive(reply(1, 0, 3), -70, at(0s)) is none and vehicle.missed == 0
+}
+
 test "after a handover, only the new point is polled and listened to" {
   var vehicle = joined()
   for elapsed in [0s, 500ms] { vehicle.note_scan(1, -60, at(elapsed)) }

@@ -67,7 +67,7 @@ test "a new gateway learns from a check-in where the vehicle is" {
   expect site.poll(1004) == Packet { sequence: 2, payload: "F", gateway_start: 2 }
   expect site.poll(1999) is none and site.requests == 2
   expect site.poll(2000) is none and site.requests == 3
-  expect site.vehicle.missed == 0 and site.sessions[0].timeouts == 0
+  expect site.vehicle.missed == 0 and site.route.restarts == 0 and site.sessions[0].timeouts == 0
   expect site.sessions[0].counts() == Counts { arrived: 6, delivered: 6 }
 }
 
