@@ -1,7 +1,9 @@
 // Laws about runs of calls. This file is only here for its proofs.
 part proofs/avoidance, proofs/one_point, proofs/one_ready, proofs/quiet
 
-import ./src/messages { Envelope, Point, Poll, Reply, Request, Start, Visit }
+import ./src/messages {
+  Envelope, Point, Poll, Reply, Request, Serial, Start, Visit, first_serial, no_serial,
+}
 import ./src/route { Route }
 import ./src/session { Limits, Session }
 import ./src/settings { Dbm, Settings }

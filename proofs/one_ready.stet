@@ -13,24 +13,24 @@ pub type Depot {
   asked: List<Request> = [],
   // The visits that the gateway has switched to.
   visits: List<Visit> = [],
-  // The gateway's visit when it last answered a retry or a point last restarted, or else 0.
+  // The gateway's visit when it last answered a retry or a point last restarted.
   // Markers promise nothing about the visits before that.
-  upset: Size = 0,
+  upset: Serial = no_serial,
   has_restarted: Bool = false,
 }
   claim every i, session in @sessions { session.point == i }
   claim if @route.visit is some(current) { @visits.has(current) }
   claim every visit in @visits {
-    @route.visit is some(current) and visit.number <= current.number
+    @route.visit is some(current) and visit.serial() <= current.serial()
   }
   claim every a in @visits {
     every b in @visits {
-      if a.number == b.number { a == b }
+      if a.serial() == b.serial() { a == b }
     }
   }
-  claim @upset <= (@route.visit?.number else 0)
+  claim @upset <= (@route.visit?.serial() else no_serial)
   claim if @is_calm() {
-    @upset == 0 and every request in @asked { not request.is_retry }
+    @upset == no_serial and every request in @asked { not request.is_retry }
   }
   claim every envelope in @sent { @is_truthful(envelope) }
   claim every session in @sessions { @knows_truly(session) }
@@ -41,20 +41,20 @@ spec fn Depot.is_calm(self) -> Bool {
 }
 
 // Whether the gateway has switched to this visit.
-spec fn Depot.has_seen(self, number: Int, point: Point) -> Bool {
-  any visit in @visits { visit.number == number and visit.point == point }
+spec fn Depot.has_seen(self, serial: Serial, point: Point) -> Bool {
+  any visit in @visits { visit.serial() == serial and visit.point == point }
 }
 
-// Whether the gateway went straight from the visit with this number to `next`.
-spec fn Depot.is_next(self, number: Int, next: Visit) -> Bool {
-  @visits.has(next) and every visit in @visits { not (number < visit.number < next.number) }
+// Whether the gateway went straight from the visit with this serial to `next`.
+spec fn Depot.is_next(self, serial: Serial, next: Visit) -> Bool {
+  @visits.has(next) and every visit in @visits { not (serial < visit.serial() < next.serial()) }
 }
 
 // Whether each point has been released from its visits before this one.
-spec fn Depot.is_clear(self, number: Int) -> Bool {
+spec fn Depot.is_clear(self, serial: Serial) -> Bool {
   every visit in @visits {
-    if @upset <= visit.number < number {
-      visit.point < @sessions.size and @sessions[visit.point].last_released() >= visit.number
+    if @upset <= visit.serial() < serial {
+      visit.point < @sessions.size and @sessions[visit.point].last_released() >= visit.serial()
     }
   }
 }
@@ -63,8 +63,8 @@ spec fn Depot.is_clear(self, number: Int) -> Bool {
 spec fn Depot.is_truthful(self, envelope: Envelope<Int>) -> Bool {
   match envelope.message {
     :packet(_) => true
-    :release(next) => @visits.has(envelope.to) and @is_next(envelope.to.number, next)
-    :end_marker => @visits.has(envelope.to) and @is_clear(envelope.to.number)
+    :release(next) => @visits.has(envelope.to) and @is_next(envelope.to.serial(), next)
+    :end_marker => @visits.has(envelope.to) and @is_clear(envelope.to.serial())
   }
 }
 
@@ -72,7 +72,7 @@ spec fn Depot.is_truthful(self, envelope: Envelope<Int>) -> Bool {
 // on.
 spec fn Depot.knows_truly(self, session: Session<Int>) -> Bool {
   marked = session.last_marked()
-  (marked == 0 or (@has_seen(marked, session.point) and @is_clear(marked)))
+  (marked == no_serial or (@has_seen(marked, session.point) and @is_clear(marked)))
     and every (ended, next) in session.owed_markers() {
       @has_seen(ended, session.point) and @is_next(ended, next)
     }
@@ -88,7 +88,7 @@ pub fn Depot.add_point(edit self, limits: Limits) {
 pub fn Depot.restart(edit self, point: Point, limits: Limits) {
   if point >= @sessions.size { return }
   @sessions[point] = Session<Int>.new(point, limits)
-  @upset = @route.visit?.number else 0
+  @upset = @route.visit?.serial() else no_serial
   @has_restarted = true
 }
 
@@ -104,10 +104,10 @@ pub fn Depot.poll(edit self, point: Point, poll: Poll, now: MonotonicTime) {
 pub fn Depot.request(edit self, at: Size) {
   request = @asked.get(at) else return
   visit = request.visit
-  is_repeat = visit.number == @route.visit?.number
+  is_repeat = visit.serial() == @route.visit?.serial()
   if is_repeat and visit != @route.visit { return }  // A vehicle never gives two visits one number.
   envelope = @route.switch(request) else return
-  if is_repeat { @upset = visit.number } else { @visits.push(visit) }
+  if is_repeat { @upset = visit.serial() } else { @visits.push(visit) }
   @sent.push(envelope)
 }
 

@@ -10,18 +10,23 @@ pub fn replies_follow_wire(point: Point, limits: Limits, calls: [SessionCall]) -
   claim result
 
   var session = Session<Int>.new(point, limits)
-  var visit: Size = 0, first_open: Size = 1  // It has been released from the visits before that.
+  var visit = no_serial, first_open = first_serial  // It has been released from those before that.
+  var start: Start = 1  // The latest that a poll for this point or a wired message has named.
   var unheard_since: MonotonicTime? = none, is_quiet = false
   for call in calls {
     invariant session.point == point and session.wire_timeout_is(limits.wire_timeout)
     invariant session.is_at(visit, first_open) and session.wire_is(is_quiet, unheard_since)
+    invariant session.vehicle_start() == start
 
     match call {
       :answer(poll, now) => {
         is_answered = session.answer(poll, now) is not none
-        is_current = poll.visit.point == point and poll.visit.number >= max(visit, first_open)
-        if is_current and poll.visit.number > visit {
-          visit = poll.visit.number
+        if poll.visit.point == point { start = max(start, poll.visit.start) }
+        is_current = poll.visit.point == point
+          and poll.visit.start == start
+          and poll.visit.serial() >= max(visit, first_open)
+        if is_current and poll.visit.serial() > visit {
+          visit = poll.visit.serial()
           unheard_since = now
           is_quiet = false
         }
@@ -34,8 +39,11 @@ pub fn replies_follow_wire(point: Point, limits: Limits, calls: [SessionCall]) -
         session.receive(envelope)
         unheard_since = none
         is_quiet = false
-        if envelope.message is :release(next) and first_open <= envelope.to.number < next.number {
-          first_open = next.number
+        start = max(start, envelope.to.start)
+        if envelope.message is :release(next) { start = max(start, next.start) }
+        if envelope.message is :release(next)
+            and first_open <= envelope.to.serial() < next.serial() {
+          first_open = next.serial()
         }
       }
       :next_outgoing => _ = session.next_outgoing()

@@ -1,6 +1,9 @@
 fn filled(capacity: Capacity, sequences: [Int]) -> Buffer<Int> {
   var buffer = Buffer<Int>.new(capacity)
-  for sequence in sequences { buffer.add(Packet { sequence, payload: sequence * 10 }) }
+  for sequence in sequences {
+    buffer.add(Packet { sequence, payload: sequence * 10 }, meant_for: 1)
+  }
+
   buffer
 }
 
@@ -21,18 +24,18 @@ test "a full buffer drops what arrives, and counts it" {
 test "a packet that the vehicle already has takes no room, and isn't an overflow" {
   var buffer = filled(1, [6])
   buffer.confirm(Serial { start: 1, number: 5 })
-  buffer.add(Packet { sequence: 5, payload: 50 })
+  buffer.add(Packet { sequence: 5, payload: 50 }, meant_for: 1)
   expect buffer.counts == Counts { arrived: 2, delivered: 1 }
 }
 
 test "an earlier gateway's packets go first, until the vehicle has had a later one" {
   var buffer = Buffer<Int>.new(4)
-  buffer.add(Packet { sequence: 1, payload: 0, gateway_start: 2 })
-  for sequence in [7, 1] { buffer.add(Packet { sequence, payload: 0 }) }
+  buffer.add(Packet { sequence: 1, payload: 0, gateway_start: 2 }, meant_for: 1)
+  for sequence in [7, 1] { buffer.add(Packet { sequence, payload: 0 }, meant_for: 1) }
   expect sequences_in(buffer) == [1, 7, 1] and buffer.forward()?.gateway_start == 1
 
   buffer.confirm(Serial { start: 2, number: 1 })
-  buffer.add(Packet { sequence: 8, payload: 0 })
+  buffer.add(Packet { sequence: 8, payload: 0 }, meant_for: 1)
   expect buffer.counts == Counts { arrived: 4, delivered: 1, forwarded: 1, stale: 2 }
 }
 
@@ -45,7 +48,7 @@ test "it agrees with a plain list" (capacity: Small, steps: List<Step>) {
   for step in steps {
     match step {
       :add(sequence) => {
-        buffer.add(Packet { sequence, payload: sequence * 10 })
+        buffer.add(Packet { sequence, payload: sequence * 10 }, meant_for: 1)
         counts.arrived += 1
         if kept.has(sequence) { counts.stale += 1 } else { kept.push(sequence) }
       }

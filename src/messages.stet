@@ -11,8 +11,8 @@ pub data Serial { start: Start, number: Size }
 
 Serial is Ordered
 
-// This comes before every serial that's given out.
-pub const no_serial = Serial { start: 1, number: 0 }
+pub const no_serial = Serial { start: 1, number: 0 }  // This comes before all that are given out.
+pub const first_serial = Serial { start: 1, number: 1 }
 
 // One stay at an access point. A vehicle numbers its visits from 1, so that a message about an
 // earlier one can be told apart, even if the vehicle has come back to the same point. Each

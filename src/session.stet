@@ -4,7 +4,9 @@
 // gateway releases the old point, which forwards what it still has and then an end marker. That
 // ends the hold.
 import ./buffer { Buffer, Capacity, Counts }
-import ./messages { Envelope, Outgoing, Point, Poll, Reply, Request, Visit, no_serial }
+import ./messages {
+  Envelope, Outgoing, Point, Poll, Reply, Request, Serial, Start, Visit, first_serial, no_serial,
+}
 import ./settings { Wait }
 
 pub data Limits {
@@ -17,8 +19,8 @@ pub data Limits {
   check_in_interval: Duration = 1s,
 } where max_pause > 0s and check_in_interval > 0s
 
-// The number of a visit that's over, and the visit that the gateway moved on to.
-data Release { ended: Size, next: Visit }
+// A visit that's over, and the visit that the gateway moved on to.
+data Release { ended: Serial, next: Visit }
 
 // Whether a wired message has come since the visit's first poll. If none has, this holds the time
 // of that poll, until the point gives up on its wire and keeps quiet.
@@ -31,9 +33,9 @@ pub type Session<T: Owned + Copy> {
   wire_timeout: Wait,
   check_in_interval: Duration,
   buffer: Buffer<T>,
-  visit: Size = 0,   // The number of the vehicle's latest visit here, or 0 before its first.
-  routed: Size = 0,  // The latest visit that a wired message was addressed to.
-  marked: Size = 0,  // The latest visit whose end marker has come.
+  visit: Serial = no_serial,   // The vehicle's latest visit here.
+  routed: Serial = no_serial,  // The latest visit that a wired message was addressed to.
+  marked: Serial = no_serial,  // The latest visit whose end marker has come.
   is_holding: Bool = false,
   wire: Wire = :heard,
   // When the session last decided to ask the gateway. During a hold, that's when the hold began.
@@ -54,7 +56,12 @@ pub type Session<T: Owned + Copy> {
       and @buffer.capacity == old @buffer.capacity
   }
   claim every pub method except [answer] {
-    @buffer.confirmed == old @buffer.confirmed
+    @buffer.confirmed
+        == (if @buffer.vehicle_start == old @buffer.vehicle_start {
+          old @buffer.confirmed
+        } else {
+          no_serial
+        })
       and @visit == old @visit
       and @timeouts == old @timeouts
   }
@@ -70,18 +77,25 @@ pub type Session<T: Owned + Copy> {
   }
   claim every pub method except [answer, next_outgoing] { @request == old @request }
   claim every pub method except [receive, next_outgoing] { @owed.items() == (old @owed).items() }
-  claim every pub method except [answer, receive] { @wire == old @wire }
+  claim every pub method except [answer, receive] {
+    @wire == old @wire and @buffer.vehicle_start == old @buffer.vehicle_start
+  }
   claim if @wire is :given_up { @buffer.packets.size == 0 }  // Keeping quiet holds no packet back.
   claim if @marked == @visit { @wire is :heard }  // So no unanswered check-in makes it go quiet.
   claim @marked <= @visit
-  claim if @release is some(release) { release.ended < release.next.number }
+  claim @visit.start <= @buffer.vehicle_start
+  claim if @buffer.packets.size > 0 { @routed.start == @buffer.vehicle_start }
+  claim @routed.start <= @buffer.vehicle_start
+  claim if @release is some(release) {
+    release.ended < release.next.serial() and release.next.start <= @buffer.vehicle_start
+  }
   claim every owed in @owed {
     @release is some(latest)
       and owed.ended <= latest.ended
-      and owed.next.number <= latest.next.number
+      and owed.next.serial() <= latest.next.serial()
   }
   claim if @request is some(request) {
-    request.visit == Visit { number: @visit, point: @point }
+    request.visit == Visit { number: @visit.number, point: @point, start: @visit.start }
       and if request.is_retry { not @is_holding and @timeouts > 0 }
   }
   claim if @is_holding { @marked < @visit }
@@ -90,7 +104,10 @@ pub type Session<T: Owned + Copy> {
 pub fn Session.new(point: Point, limits: Limits = Limits {}) -> Session<T> {
   claim result.buffer.capacity == limits.capacity and result.max_pause == limits.max_pause
   claim result.buffer.confirmed == no_serial and result.buffer.counts == Counts {}
-  claim result.visit == 0 and result.routed == 0 and result.timeouts == 0 and result.release is none
+  claim result.visit == no_serial
+    and result.routed == no_serial
+    and result.buffer.vehicle_start == 1
+  claim result.timeouts == 0 and result.release is none
   claim result.wire_timeout == limits.wire_timeout and result.wire is :heard
   claim result.check_in_interval == limits.check_in_interval
 
@@ -110,23 +127,30 @@ pub fn Session.waiting(self) -> Size { @buffer.packets.size }
 
 // Whether this point is ready to give the vehicle its packets.
 pub fn Session.is_serving(self) -> Bool {
-  @visit > 0 and not @is_holding and not @has_left() and @wire is not :given_up
+  @visit > no_serial
+    and @visit.start == @buffer.vehicle_start
+    and not @is_holding
+    and not @has_left()
+    and @wire is not :given_up
 }
 
-fn Session.has_left(self) -> Bool { @release is some(release) and release.next.number > @visit }
+fn Session.has_left(self) -> Bool { @release is some(release) and release.next.serial() > @visit }
 
 // Whether a poll is for this point, and not from a visit that it knows to be over.
 fn Session.accepts(self, visit: Visit) -> Bool {
-  visit.point == @point and visit.number >= max(@visit, @release?.next.number else 1)
+  visit.point == @point
+    and visit.start >= @buffer.vehicle_start
+    and visit.serial() >= max(@visit, @release?.next.serial() else first_serial)
 }
 
 // Answers a poll, or returns none if this point should keep quiet. The same packet is offered until
 // a poll confirms it. Even with no reply, there may be something for `next_outgoing`.
 pub fn Session.answer(edit self, poll: Poll, now: MonotonicTime) -> Reply<T>? {
   spec is_current = poll.visit.point == old @point
-    and poll.visit.number >= max(old @visit, 1)
-    and not (old @release is some(release) and release.next.number > poll.visit.number)
-  spec is_new_visit = poll.visit.number > old @visit
+    and poll.visit.start >= old @buffer.vehicle_start
+    and poll.visit.serial() >= max(old @visit, first_serial)
+    and not (old @release is some(release) and release.next.serial() > poll.visit.serial())
+  spec is_new_visit = poll.visit.serial() > old @visit
   spec is_overdue =
     not is_new_visit and old @marked < old @visit and now - old @asked_at >= old @max_pause
   spec is_check_in =
@@ -134,6 +158,11 @@ pub fn Session.answer(edit self, poll: Poll, now: MonotonicTime) -> Reply<T>? {
 
   // Only the point that was polled answers, and not once it has been told that the visit is over.
   claim (result is not none) == (is_current and @wire is not :given_up)
+
+  // Nothing that's left from an earlier start keeps a later one from joining.
+  claim if poll.visit.point == @point and poll.visit.start > old @buffer.vehicle_start {
+    is_current and is_new_visit
+  }
 
   // Each visit gives the wire `wire_timeout` to be heard from, and longer while packets are left.
   spec wire = if is_new_visit { Wire.unheard(now) } else { old @wire }
@@ -155,7 +184,7 @@ pub fn Session.answer(edit self, poll: Poll, now: MonotonicTime) -> Reply<T>? {
   // The gateway is asked at the start of a visit, and again each time that its marker is overdue or
   // a check-in is due. A pause that ends with no marker is one timeout, and nothing else is.
   claim if is_current {
-    @visit == poll.visit.number
+    @visit == poll.visit.serial()
       and @timeouts == old @timeouts + (if old @is_holding and is_overdue { 1 } else { 0 })
       and if is_new_visit or is_overdue or is_check_in {
         @asked_at == now and @request == Request { visit: poll.visit, is_retry: is_overdue }
@@ -184,7 +213,13 @@ pub fn Session.answer(edit self, poll: Poll, now: MonotonicTime) -> Reply<T>? {
   claim if result is some(reply) { reply.has_more == (@is_holding or @buffer.packets.size > 1) }
 
   claim if is_current {
-    @buffer.confirmed == max(old @buffer.confirmed, poll.confirmed())
+    @buffer.vehicle_start == poll.visit.start
+      and @buffer.confirmed
+        == (if poll.visit.start == old @buffer.vehicle_start {
+          max(old @buffer.confirmed, poll.confirmed())
+        } else {
+          poll.confirmed()
+        })
       and @buffer.has_let_go(old @buffer, poll.confirmed())
   }
 
@@ -192,8 +227,9 @@ pub fn Session.answer(edit self, poll: Poll, now: MonotonicTime) -> Reply<T>? {
 
   if not @accepts(poll.visit) { return none }
 
-  if poll.visit.number > @visit {
-    @visit = poll.visit.number
+  if poll.visit.serial() > @visit {
+    @buffer.note_start(poll.visit.start)
+    @visit = poll.visit.serial()
     @is_holding = true
     @wire = :unheard(now)
     @asked_at = now
@@ -234,48 +270,61 @@ pub fn Session.receive(edit self, take envelope: Envelope<T>) {
   // Only this visit's end marker ends a pause, and no message starts or lengthens one.
   claim @is_holding
     == (old @is_holding
-      and not (old envelope.message is :end_marker and old envelope.to.number == @visit))
+      and not (old envelope.message is :end_marker and old envelope.to.serial() == @visit))
   claim @asked_at == old @asked_at and @wire is :heard
   claim @buffer.counts.arrived
     == old @buffer.counts.arrived + if old envelope.message is :packet(_) { 1 } else { 0 }
+
+  // Any message tells of the latest start of the vehicle that it names.
+  spec named =
+    max(old envelope.to.start, if old envelope.message is :release(next) { next.start } else { 1 })
+  claim @buffer.vehicle_start == max(old @buffer.vehicle_start, named)
   claim if old envelope.message is :packet(packet) {
-    @buffer.has_taken(old @buffer, packet)
+    @buffer.has_taken(old @buffer, packet, old envelope.to.start)
   } else {
-    identical(@buffer, old @buffer)
+    @buffer.has_noted(old @buffer, named)
   }
 
   // The vehicle only counts as back once a message has come for that visit, and a marker counts for
   // any visit that has begun here.
-  claim @routed == max(old @routed, old envelope.to.number)
+  claim @routed == max(old @routed, old envelope.to.serial())
   claim @marked
-    == if old envelope.message is :end_marker and old envelope.to.number <= @visit {
-      max(old @marked, old envelope.to.number)
+    == if old envelope.message is :end_marker and old envelope.to.serial() <= @visit {
+      max(old @marked, old envelope.to.serial())
     } else {
       old @marked
     }
 
   // Each new release is owed a marker, and doesn't displace one that's owed already.
   claim if old envelope.message is :release(next)
-      and (old @release?.next.number else 1) <= old envelope.to.number < next.number {
-    @release == Release { ended: old envelope.to.number, next }
-      and @owed.items() == (old @owed).items() + [Release { ended: old envelope.to.number, next }]
+      and (old @release?.next.serial() else first_serial)
+        <= old envelope.to.serial()
+        < next.serial() {
+    @release == Release { ended: old envelope.to.serial(), next }
+      and @owed.items() == (old @owed).items() + [Release { ended: old envelope.to.serial(), next }]
   } else {
     @release == old @release and @owed.items() == (old @owed).items()
   }
 
   @wire = :heard
-  number = envelope.to.number
-  @routed = max(@routed, number)
+  visit = envelope.to.serial()
+  @routed = max(@routed, visit)
+  @buffer.note_start(visit.start)
+
+  // An earlier start's releases and markers still count, as a later one's marker may wait for them.
   match take envelope.message {
-    :packet(packet) => @buffer.add(packet)
-    :release(next) => if (@release?.next.number else 1) <= number < next.number {
-      release = Release { ended: number, next }
-      @release = release
-      @owed.push_back(release)
+    :packet(packet) => @buffer.add(packet, visit.start)
+    :release(next) => {
+      @buffer.note_start(next.start)
+      if (@release?.next.serial() else first_serial) <= visit < next.serial() {
+        release = Release { ended: visit, next }
+        @release = release
+        @owed.push_back(release)
+      }
     }
-    :end_marker => if @marked < number <= @visit {
-      @marked = number
-      if number == @visit { @is_holding = false }
+    :end_marker => if @marked < visit <= @visit {
+      @marked = visit
+      if visit == @visit { @is_holding = false }
     }
   }
 }
@@ -285,9 +334,10 @@ pub fn Session.receive(edit self, take envelope: Envelope<T>) {
 pub fn Session.next_outgoing(edit self) -> Outgoing<T>? {
   spec before = (old @buffer.packets).items()
 
-  // A packet leaves the buffer only by being forwarded, oldest first.
+  // A packet leaves the buffer only by being forwarded, oldest first, to the start that it's for.
   claim if result is some(:to_point(envelope)) and envelope.message is :packet(packet) {
     identical([packet] + @buffer.packets.items(), before)
+      and envelope.to.start == @buffer.vehicle_start
   } else {
     identical(@buffer.packets.items(), before)
   }
@@ -295,8 +345,8 @@ pub fn Session.next_outgoing(edit self) -> Outgoing<T>? {
   // By the time that it sends an end marker, the point has stopped serving and has nothing left to
   // forward, unless the vehicle has come back since.
   claim if result is some(:to_point(envelope)) and envelope.message is :end_marker {
-    (not @is_serving() or @visit >= envelope.to.number)
-      and (before.size == 0 or @routed >= envelope.to.number)
+    (not @is_serving() or @visit >= envelope.to.serial())
+      and (before.size == 0 or @routed >= envelope.to.serial())
   }
 
   claim @is_holding == old @is_holding and @asked_at == old @asked_at
@@ -319,7 +369,7 @@ pub fn Session.next_outgoing(edit self) -> Outgoing<T>? {
   // A point that has been released doesn't fall silent while it has packets to forward, unless the
   // vehicle is back, or while it has a marker to send, unless that waits for the one before.
   claim if result is none and @release is some(release) {
-    (before.size == 0 or @routed >= release.next.number)
+    (before.size == 0 or @routed >= release.next.serial())
       and if @owed.items().first() is some(oldest) { @marked < oldest.ended }
   }
 
@@ -330,7 +380,7 @@ pub fn Session.next_outgoing(edit self) -> Outgoing<T>? {
   // Packets only move on to later visits, so they can't go round in a circle. This mustn't go by
   // `visit`: if the vehicle was back so briefly that the gateway never knew, no release will come
   // for that visit, and packets that were kept for it would be stranded.
-  if to.number > @routed and @buffer.forward() is some(packet) {
+  if to.serial() > @routed and @buffer.forward() is some(packet) {
     return :to_point(Envelope { to, message: :packet(packet) })
   }
 
@@ -349,10 +399,13 @@ pub fn Session.next_outgoing(edit self) -> Outgoing<T>? {
 
 pub spec fn Session.wire_timeout_is(self, timeout: Duration) -> Bool { @wire_timeout == timeout }
 
+// The latest start of the vehicle that the point has heard of.
+pub spec fn Session.vehicle_start(self) -> Start { @buffer.vehicle_start }
+
 // Whether this is the latest visit here, and the point has been released from those before
 // `first_open`.
-pub spec fn Session.is_at(self, visit: Int, first_open: Int) -> Bool {
-  @visit == visit and (@release?.next.number else 1) == first_open
+pub spec fn Session.is_at(self, visit: Serial, first_open: Serial) -> Bool {
+  @visit == visit and (@release?.next.serial() else first_serial) == first_open
 }
 
 // Whether the point has given up on its wire, or else has waited for it since this time, if any.
@@ -364,18 +417,18 @@ pub spec fn Session.wire_is(self, has_given_up: Bool, unheard_since: MonotonicTi
   }
 }
 
-// The latest visit whose end marker has come here, or 0.
-pub spec fn Session.last_marked(self) -> Int { @marked }
+// The latest visit whose end marker has come here.
+pub spec fn Session.last_marked(self) -> Serial { @marked }
 
-// The latest visit that this point has been released from, or 0.
-pub spec fn Session.last_released(self) -> Int { @release?.ended else 0 }
+// The latest visit that this point has been released from.
+pub spec fn Session.last_released(self) -> Serial { @release?.ended else no_serial }
 
 // For each marker that's owed, the visit that ended here and the one that the marker is for.
-pub spec fn Session.owed_markers(self) -> [(Size, Visit)] {
+pub spec fn Session.owed_markers(self) -> [(Serial, Visit)] {
   @owed.items().map(release => (release.ended, release.next))
 }
 
 // Whether this point is serving a visit from `first` on, and has had that visit's end marker.
-pub spec fn Session.is_ready_since(self, first: Int) -> Bool {
+pub spec fn Session.is_ready_since(self, first: Serial) -> Bool {
   @is_serving() and @marked == @visit and @visit >= first
 }

@@ -252,3 +252,37 @@ test "check-ins wait for the marker, and are timed from the last retry" {
     expect session.drain() == List.filled(requests, request_for(1))
   }
 }
+
+const restarted = Visit { number: 1, point: here, start: 2 }
+
+test "any wired message that names a later start ends the service of an earlier one" {
+  var session = serving([1, 2])
+  session.receive(
+    each(
+      Envelope { to: restarted, message: packet(1) },
+      Envelope<Int> { to: restarted, message: :end_marker },
+      Envelope<Int> { to: Visit { number: 1, point: here }, message: :release(restarted) },
+      Envelope<Int> { to: Visit { number: 0, point: here }, message: :release(restarted) },
+    )
+  )
+
+  expect not session.is_serving() and session.answer(poll(each(1, 9), 0), at(0s)) is none
+  expect session.counts().abandoned == 2
+}
+
+test "a later start's poll for another point changes nothing" {
+  var session = serving([1])
+  overheard = Poll { visit: Visit { ..restarted, point: there }, received: 0 }
+  expect session.answer(overheard, at(0s)) is none and session.offer(poll(1, 0)) == 1
+}
+
+test "a restart in the middle of a handover still passes the marker on, but no packet" {
+  var session = joined(2)
+  next = Visit { ..restarted, point: there }
+  session.hand(2, :release(next))
+  session.hand(2, packet(1))
+  expect session.drain() == []
+  session.hand(2, :end_marker)
+  expect session.drain() == [:to_point(Envelope { to: next, message: :end_marker })]
+  expect session.counts() == Counts { arrived: 1, abandoned: 1 }
+}

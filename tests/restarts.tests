@@ -1,5 +1,7 @@
 // A vehicle or the gateway restarts alone. Buffers have 4 places, and wires take no time.
-import roaming { Counts, Envelope, Limits, Packet, Point, Route, Session, Vehicle }
+import roaming {
+  Counts, Envelope, Limits, Packet, Point, Poll, Request, Route, Session, Start, Vehicle, Visit,
+}
 
 data Site {
   vehicle: Vehicle = Vehicle.new([0, 1]),
@@ -53,6 +55,52 @@ fn Site.flush(edit self, point: Point) {
       :to_point(envelope) => @deliver(envelope)
     }
   }
+}
+
+// The vehicle comes on again at 100 ms and joins a point. It's sent E to H, and takes just those.
+fn after_restart(start: Start, point: Point) -> Site {
+  var site = Site.new()
+  site.vehicle = Vehicle.new([0, 1], start: start)
+  site.join(point, 100)
+  expect site.route.restarts == 1
+
+  payloads: List<Text> = ["E", "F", "G", "H"]
+  site.send(payloads)
+  for i, payload in payloads {
+    expect site.poll(102 + 2 * i) == Packet { sequence: i + 1, payload }
+  }
+
+  expect site.poll(110) is none and site.vehicle.missed == 0
+  expect site.sessions[point].timeouts == 0
+  site
+}
+
+test "a vehicle that restarts at the same point gets only what's sent afterward" {
+  site = after_restart(2, point: 0)
+  expect site.sessions[0].counts() == Counts { arrived: 8, delivered: 5, abandoned: 3 }
+}
+
+test "a vehicle that restarts at another point isn't forwarded its old packets" {
+  site = after_restart(4_294_967_295, point: 1)
+  expect not site.sessions[0].is_serving()
+  expect site.sessions[0].counts() == Counts { arrived: 4, delivered: 1, abandoned: 3 }
+  expect site.sessions[1].counts() == Counts { arrived: 4, delivered: 4 }
+}
+
+test "an earlier start's late poll and request are ignored, and its late packet is abandoned" {
+  var site = after_restart(2, point: 0)
+  visit = Visit { number: 9, point: 0, start: 1 }
+  before = site.sessions[0]
+  expect site.sessions[0].answer(Poll { visit, received: 50 }, at(112)) is none
+  expect site.sessions[0] == before
+
+  expect site.route.switch(Request { visit, is_retry: each(false, true) }) is none
+  expect site.route.restarts == 1
+
+  packet = Packet<Text> { sequence: 5, payload: "late" }
+  site.deliver(Envelope { to: Visit { ..visit, number: 1 }, message: :packet(packet) })
+  expect site.sessions[0].counts() == Counts { arrived: 9, delivered: 5, abandoned: 4 }
+  expect site.poll(114) is none
 }
 
 test "a new gateway learns from a check-in where the vehicle is" {
