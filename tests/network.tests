@@ -2,18 +2,23 @@
 // whatever order a test chooses. The radio can repeat any earlier poll or reply.
 import random
 import roaming {
-  Limits, Outgoing, Packet, Point, Poll, Reply, Route, Session, Settings, Vehicle, Visit,
+  Limits, Outgoing, Packet, Point, Poll, Reply, Route, Session, Settings, Start, Vehicle, Visit,
 }
 
 type Nearby = Point where it <= 2
 const points: [Point; 3] = [0, 1, 2]
 const max_pause = 50ms
+const eager = Settings { margin_db: 0, dwell: 0s, smoothing: 0s }
 
 // The sender is none for the gateway.
 data InFlight { from: Point?, outgoing: Outgoing<Int> }
 
+// Which start of the gateway sent a packet, and the latest start of the vehicle that it had been
+// told of.
+data Origin { gateway: Start, meant_for: Start }
+
 data Network {
-  vehicle: Vehicle = Vehicle.new(points, Settings { margin_db: 0, dwell: 0s, smoothing: 0s }),
+  vehicle: Vehicle = Vehicle.new(points, eager),
   route: Route<Int> = Route<Int>.new(),
   limits: Limits,
   sessions: List<Session<Int>>,
@@ -24,6 +29,8 @@ data Network {
   now: MonotonicTime = MonotonicTime.distant_past(),
   delivered: List<Int> = [],  // A packet's payload is its place in the order of sending.
   sent: Int = 0,
+  origins: List<Origin> = [],  // These are in the order of sending.
+  told_of: List<Start> = [],   // The vehicle's starts that this gateway has gone by, in turn.
   // The last visit that the chosen point was polled for, and when that began, if no wired message
   // has reached the point since.
   polled: Visit? = none,
@@ -50,8 +57,14 @@ fn Network.move_to(edit self, point: Point) {
 }
 
 fn Network.send(edit self) {
+  meant_for = @told_of.last() else {
+    expect @route.send(0) fails roaming.NotAttached {}
+    return
+  }
+
   @sent += 1
-  envelope = @route.send(@sent) catch _ { panic("the vehicle joined at the start") }
+  @origins.push(Origin { gateway: @route.start, meant_for })
+  envelope = @route.send(@sent) catch _ { panic("the gateway has had a request") }
   @wires.push(InFlight { from: none, outgoing: :to_point(envelope) })
 }
 
@@ -81,7 +94,7 @@ fn Network.broadcast(edit self, poll: Poll, is_reply_lost: Bool = false) {
 
 fn Network.hear(edit self, from: Point, reply: Reply<Int>) {
   if @vehicle.receive(reply, -50, @now) is some(packet) {
-    expect from == @chosen
+    expect from == @chosen and @origins[packet.payload - 1].meant_for == @vehicle.start
     @delivered.push(packet.payload)
   }
 }
@@ -94,7 +107,7 @@ fn Network.servers(self) -> List<Point> {
     var session = copy @sessions[point]
     reply = session.answer(poll, @now) else return false
     var vehicle = copy @vehicle
-    packet = Packet { sequence: @sent + 1, payload: 0 }
+    packet = Packet { sequence: @sent + 1, payload: 0, gateway_start: @route.start }
     vehicle.receive(Reply { ..reply, packet }, -50, @now) is not none
   }))
 }
@@ -119,8 +132,11 @@ fn InFlight.to(self) -> Point? {
 
 fn Network.deliver(edit self, at: Int) {
   match take @wires.remove(at).outgoing {
-    :to_gateway(request) => if @route.switch(request) is some(envelope) {
-      @wires.push(InFlight { from: none, outgoing: :to_point(envelope) })
+    :to_gateway(request) => {
+      if @told_of.all(start => start < request.visit.start) { @told_of.push(request.visit.start) }
+      if @route.switch(request) is some(envelope) {
+        @wires.push(InFlight { from: none, outgoing: :to_point(envelope) })
+      }
     }
     :to_point(envelope) => {
       point = envelope.to.point
@@ -343,27 +359,30 @@ fn recent<T: Owned + Copy>(items: [T], pick: u8) -> T {
   items[items.size - 1 - Int(pick) % items.size]
 }
 
+fn Network.suffer(edit self, fault: Fault) {
+  in_flight = @wires.size
+  match fault {
+    :normal(step) => @run(step)
+    :lose(pick) => if in_flight > 0 { _ = @wires.remove(Int(pick) % in_flight) }
+    :repeat(pick) => if in_flight > 0 { @wires.push(@wires[Int(pick) % in_flight]) }
+    :overtake(pick) => if in_flight > 0 { @deliver(Int(pick) % in_flight) }
+    :restart(point) => {
+      @sessions[point] = Session<Int>.new(point, @limits)
+      if point == @chosen { @polled = none }
+    }
+    :wait(ms) => @now += 1ms * Int(ms)
+    :late_poll(pick) => @broadcast(recent(@polls, pick))
+    :late_reply(pick) => {
+      (from, reply) = recent(@replies, pick)
+      @hear(from, reply)
+    }
+  }
+}
+
 fn check_faulty_wires(capacity: Int, faults: [Fault]) {
   var network = Network.new(capacity)
   for fault in faults {
-    in_flight = network.wires.size
-    match fault {
-      :normal(step) => network.run(step)
-      :lose(pick) => if in_flight > 0 { _ = network.wires.remove(Int(pick) % in_flight) }
-      :repeat(pick) => if in_flight > 0 { network.wires.push(network.wires[Int(pick) % in_flight]) }
-      :overtake(pick) => if in_flight > 0 { network.deliver(Int(pick) % in_flight) }
-      :restart(point) => {
-        network.sessions[point] = Session<Int>.new(point, network.limits)
-        if point == network.chosen { network.polled = none }
-      }
-      :wait(ms) => network.now += 1ms * Int(ms)
-      :late_poll(pick) => network.broadcast(recent(network.polls, pick))
-      :late_reply(pick) => {
-        (from, reply) = recent(network.replies, pick)
-        network.hear(from, reply)
-      }
-    }
-
+    network.suffer(fault)
     serving: List<Point> = if network.is_cut_off() { [] } else { [network.chosen] }
     expect network.servers() == serving
     expect network.sessions.all(session => session.waiting() <= capacity)
@@ -391,19 +410,26 @@ fn random_step(edit rng: random.Rng) -> Step {
   }
 }
 
+// A step, and any mishaps that follow it.
+fn with_mishaps(step: Step, edit rng: random.Rng) -> List<Fault> {
+  var faults: List<Fault> = [:normal(step)]
+  pick = u8(rng.below(256))
+  mishaps = [Fault.lose(pick), :repeat(pick), :overtake(pick), :restart(pick % 3), :wait(pick)]
+  if rng.chance(0.2) { faults.push(mishaps[rng.below(mishaps.size)]) }
+  if rng.chance(0.1) {
+    faults.push(if rng.chance(0.5) { :late_poll(pick % 8) } else { :late_reply(pick % 8) })
+  }
+
+  faults
+}
+
 // Generated lists are mostly short, and it takes many steps to pile one handover on another.
 test "the same holds over long runs" (seed: u32, capacity: Tight?) {
   var rng = random.new(seed), steps = List<Step>(), faults = List<Fault>()
   for _ in 0..150 {
     step = random_step(edit rng)
     steps.push(step)
-    faults.push(:normal(step))
-    pick = u8(rng.below(256))
-    mishaps = [Fault.lose(pick), :repeat(pick), :overtake(pick), :restart(pick % 3), :wait(pick)]
-    if rng.chance(0.2) { faults.push(mishaps[rng.below(mishaps.size)]) }
-    if rng.chance(0.1) {
-      faults.push(if rng.chance(0.5) { :late_poll(pick % 8) } else { :late_reply(pick % 8) })
-    }
+    faults.append(with_mishaps(step, edit rng))
   }
 
   check_sound_wires(capacity else 151, steps)
@@ -411,4 +437,123 @@ test "the same holds over long runs" (seed: u32, capacity: Tight?) {
     steps.map(step => (if rng.chance(0.25) { u8(rng.below(256)) } else { none }, step))
   )
   check_faulty_wires(capacity else 151, faults)
+}
+
+// The vehicle comes on again near a point, which it has yet to poll.
+fn Network.restart_vehicle(edit self, point: Point, skipped: u8 = 0) {
+  @vehicle = Vehicle.new(points, eager, @vehicle.start + 1 + u32(skipped))
+  @move_to(point)
+}
+
+fn Network.restart_gateway(edit self, skipped: u8 = 0) {
+  @route = Route<Int>.new(@route.start + 1 + u32(skipped))
+  @told_of.clear()
+}
+
+// How many packets for this start of the vehicle never came, though a later one from the same start
+// of the gateway did.
+fn Network.gaps(self) -> Int {
+  var count = 0, overtaking = Set<Origin>()
+  for i, origin in reverse @origins {
+    if origin.meant_for != @vehicle.start { continue }
+    if @delivered.has(i + 1) {
+      overtaking.add(origin)
+    } else if overtaking.has(origin) {
+      count += 1
+    }
+  }
+
+  count
+}
+
+test "a gateway that restarts in a handover can't release the old point, or count its packets" {
+  var network = Network.new(8)
+  for step in [Step.send, :deliver_all, :join(1)] { network.run(step) }
+  network.restart_gateway()
+  network.settle()
+  expect network.delivered == [2] and network.vehicle.missed == 0
+  expect network.sessions[0].waiting() == 1 and network.sessions[1].timeouts == 0
+
+  for step in [Step.join(0), :deliver_all, :poll] { network.run(step) }
+  expect network.delivered == [2] and network.sessions[0].counts().stale == 1
+}
+
+test "an old gateway's packets are still forwarded when the new one makes a handover" {
+  var network = Network.new(8)
+  for step in [Step.send, :send, :deliver_all] { network.run(step) }
+  network.restart_gateway()
+  network.now += network.limits.check_in_interval
+  for step in [Step.lose_reply, :deliver_all, :send, :join(1), :deliver_all] { network.run(step) }
+  network.settle()
+  expect network.delivered == [1, 2, 3, 4] and network.sessions[0].counts().forwarded == 3
+}
+
+// A step with a point first has the vehicle restart there.
+fn check_vehicle_restarts(capacity: Int, steps: [(Nearby?, Step)]) {
+  var network = Network.new(capacity)
+  for (restart, step) in steps {
+    if restart is some(point) { network.restart_vehicle(point) }
+    network.run(step)
+    expect network.sessions.count(session => session.is_serving()) <= 1
+  }
+
+  network.settle()
+  expect network.sessions.all(session => session.timeouts == 0)
+  expect network.vehicle.missed == network.gaps()
+  expect network.vehicle.missed <= network.sessions.sum(session => session.counts().overflowed)
+}
+
+test "on sound wires a vehicle's restart is an ordinary handover" (
+  capacity: Tight?,
+  steps: List<(Nearby?, Step)>,
+) {
+  check_vehicle_restarts(capacity else steps.size + 1, steps)
+}
+
+type Event = fault(Fault) | restart_vehicle(Nearby, u8) | restart_gateway(u8) | check_in
+
+fn check_all_restarts(capacity: Int, events: [Event]) {
+  var network = Network.new(capacity)
+  for event in events {
+    match event {
+      :fault(fault) => network.suffer(fault)
+      :restart_vehicle(point, skipped) => network.restart_vehicle(point, skipped)
+      :restart_gateway(skipped) => network.restart_gateway(skipped)
+      :check_in => {
+        network.now += network.limits.check_in_interval
+        network.poll()
+      }
+    }
+
+    serving: List<Point> = if network.is_cut_off() { [] } else { [network.chosen] }
+    expect network.servers() == serving and network.vehicle.missed == network.gaps()
+    expect network.route.restarts == network.told_of.count(start => start > network.told_of[0])
+  }
+
+  network.now += network.limits.check_in_interval
+  network.settle()
+  expect network.delivered.is_sorted() and Set.of(network.delivered).size == network.delivered.size
+  expect network.vehicle.missed == network.gaps()
+}
+
+test "whatever restarts, each start gets only its own packets, in order, and service returns" (
+  capacity: Tight,
+  events: List<Event>,
+) {
+  check_all_restarts(capacity, events)
+}
+
+test "the same holds of restarts over long runs" (seed: u32, capacity: Tight?) {
+  var rng = random.new(seed), steps = List<(Nearby?, Step)>(), events = List<Event>()
+  for _ in 0..150 {
+    step = random_step(edit rng)
+    point = u16(rng.below(3))
+    steps.push((if rng.chance(0.05) { point } else { none }, step))
+    for fault in with_mishaps(step, edit rng) { events.push(:fault(fault)) }
+    upsets = [Event.restart_vehicle(point, 0), :restart_gateway(0), :check_in]
+    if rng.chance(0.1) { events.push(upsets[rng.below(upsets.size)]) }
+  }
+
+  check_vehicle_restarts(capacity else 151, steps)
+  check_all_restarts(capacity else 151, events)
 }
