@@ -137,7 +137,9 @@ pub fn Vehicle.receive<T: Owned + Copy>(
   packet = try take reply.packet
   previous = if packet.gateway_start == @gateway_start { @received } else { 0 }
   if packet.gateway_start < @gateway_start or packet.sequence <= previous { return none }
-  @missed += packet.sequence - previous - 1
+  skipped = packet.sequence - previous - 1
+  @missed =
+    Size.of(@missed + skipped) else panic("a vehicle is sent fewer than 2^56 packets in all")
   @received = packet.sequence
   @gateway_start = packet.gateway_start
   @on_trial_since = none
