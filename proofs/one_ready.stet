@@ -3,7 +3,7 @@
 part of proved
 
 // Each method is something that can happen next, and has to keep the claims. The polls needn't
-// even be ones that were sent.
+// even be ones that were sent, so they cover a vehicle that restarts.
 pub type Depot {
   route: Route<Int>,
   sessions: List<Session<Int>>,
@@ -11,31 +11,33 @@ pub type Depot {
   sent: List<Envelope<Int>> = [],
   // The same goes for every request.
   asked: List<Request> = [],
-  // The visits that the gateway has switched to.
+  // The visits that any start of the gateway has switched to.
   visits: List<Visit> = [],
-  // The gateway's visit when it last answered a retry or a point last restarted.
-  // Markers promise nothing about the visits before that.
+  // The latest of those when the gateway last answered a retry, or it or a point last restarted. A
+  // new gateway raises this too, as it catches up. Markers promise nothing about the visits before
+  // that.
   upset: Serial = no_serial,
   has_restarted: Bool = false,
 }
   claim every i, session in @sessions { session.point == i }
   claim if @route.visit is some(current) { @visits.has(current) }
-  claim every visit in @visits {
-    @route.visit is some(current) and visit.serial() <= current.serial()
-  }
+  claim every visit in @visits { no_serial < visit.serial() <= max(@routed(), @upset) }
+  claim every request in @asked { no_serial < request.visit.serial() }
   claim every a in @visits {
     every b in @visits {
       if a.serial() == b.serial() { a == b }
     }
   }
-  claim @upset <= (@route.visit?.serial() else no_serial)
+  claim @upset == no_serial or any visit in @visits { visit.serial() == @upset }
   claim if @is_calm() {
     @upset == no_serial and every request in @asked { not request.is_retry }
   }
   claim every envelope in @sent { @is_truthful(envelope) }
   claim every session in @sessions { @knows_truly(session) }
 
-// Whether no pause has timed out, and no point has restarted.
+fn Depot.routed(self) -> Serial { @route.visit?.serial() else no_serial }
+
+// Whether no pause has timed out, and neither a point nor the gateway has restarted.
 spec fn Depot.is_calm(self) -> Bool {
   not @has_restarted and every session in @sessions { session.timeouts == 0 }
 }
@@ -45,9 +47,12 @@ spec fn Depot.has_seen(self, serial: Serial, point: Point) -> Bool {
   any visit in @visits { visit.serial() == serial and visit.point == point }
 }
 
-// Whether the gateway went straight from the visit with this serial to `next`.
+// Whether the gateway went straight from the visit with this serial to `next`, if that's after the
+// upset.
 spec fn Depot.is_next(self, serial: Serial, next: Visit) -> Bool {
-  @visits.has(next) and every visit in @visits { not (serial < visit.serial() < next.serial()) }
+  @visits.has(next)
+    and (next.serial() <= @upset
+      or every visit in @visits { not (serial < visit.serial() < next.serial()) })
 }
 
 // Whether each point has been released from its visits before this one.
@@ -87,8 +92,14 @@ pub fn Depot.add_point(edit self, limits: Limits) {
 
 pub fn Depot.restart(edit self, point: Point, limits: Limits) {
   if point >= @sessions.size { return }
+  @upset = max(@upset, @routed())
   @sessions[point] = Session<Int>.new(point, limits)
-  @upset = @route.visit?.serial() else no_serial
+  @has_restarted = true
+}
+
+pub fn Depot.restart_gateway(edit self, start: Start) {
+  @upset = max(@upset, @routed())
+  @route = Route<Int>.new(start)
   @has_restarted = true
 }
 
@@ -104,10 +115,14 @@ pub fn Depot.poll(edit self, point: Point, poll: Poll, now: MonotonicTime) {
 pub fn Depot.request(edit self, at: Size) {
   request = @asked.get(at) else return
   visit = request.visit
-  is_repeat = visit.serial() == @route.visit?.serial()
-  if is_repeat and visit != @route.visit { return }  // A vehicle never gives two visits one number.
+
+  // A vehicle never gives two visits one number in the same start.
+  if @visits.any(other => other.serial() == visit.serial() and other != visit) { return }
+  is_repeat = visit == @route.visit
+  is_behind = @routed() < @upset
   envelope = @route.switch(request) else return
-  if is_repeat { @upset = visit.serial() } else { @visits.push(visit) }
+  if is_repeat or is_behind { @upset = max(@upset, visit.serial()) }
+  if not is_repeat { @visits.push(visit) }
   @sent.push(envelope)
 }
 
@@ -126,7 +141,8 @@ pub fn Depot.take_outgoing(edit self, point: Point) {
 }
 
 pub proof fn one_point_is_ready(depot: Depot) {
-  // Until a pause times out or a point restarts, no two points say that they're serving.
+  // Until a pause times out or a point or the gateway restarts, no two points say that they're
+  // serving.
   claim if depot.is_calm() {
     every i, a in depot.sessions {
       every j, b in depot.sessions {

@@ -96,6 +96,7 @@ pub type Session<T: Owned + Copy> {
   }
   claim if @request is some(request) {
     request.visit == Visit { number: @visit.number, point: @point, start: @visit.start }
+      and @visit > no_serial
       and if request.is_retry { not @is_holding and @timeouts > 0 }
   }
   claim if @is_holding { @marked < @visit }
