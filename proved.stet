@@ -1,8 +1,8 @@
 // Laws about runs of calls. This file is only here for its proofs.
-part proofs/avoidance, proofs/one_point, proofs/one_ready, proofs/quiet
+part proofs/avoidance, proofs/in_order, proofs/one_point, proofs/one_ready, proofs/quiet
 
 import ./src/messages {
-  Envelope, Point, Poll, Reply, Request, Serial, Start, Visit, first_serial, no_serial,
+  Envelope, Packet, Point, Poll, Reply, Request, Serial, Start, Visit, first_serial, no_serial,
 }
 import ./src/route { Route }
 import ./src/session { Limits, Session }

@@ -5,7 +5,8 @@
 // ends the hold.
 import ./buffer { Buffer, Capacity, Counts }
 import ./messages {
-  Envelope, Outgoing, Point, Poll, Reply, Request, Serial, Start, Visit, first_serial, no_serial,
+  Envelope, Outgoing, Packet, Point, Poll, Reply, Request, Serial, Start, Visit, first_serial,
+  no_serial,
 }
 import ./settings { Wait }
 
@@ -399,6 +400,8 @@ pub fn Session.next_outgoing(edit self) -> Outgoing<T>? {
 // These are for the laws in proofs/.
 
 pub spec fn Session.wire_timeout_is(self, timeout: Duration) -> Bool { @wire_timeout == timeout }
+
+pub spec fn Session.packets(self) -> [Packet<T>] { @buffer.packets.items() }
 
 // The latest start of the vehicle that the point has heard of.
 pub spec fn Session.vehicle_start(self) -> Start { @buffer.vehicle_start }
