@@ -37,12 +37,12 @@ Each vehicle has a `Vehicle` on board, a `Route` at the gateway, and a `Session`
 | `session.answer(poll, now)` | An access point has heard a poll. Send the reply, if there is one. |
 | `session.receive(envelope)` | A wired message has come. |
 | `session.next_outgoing()` | After either of those, even if there was no reply, until it returns none. |
-| `route.send(payload)` | There's a packet for the vehicle. Send the envelope to `envelope.to.point`. It fails until the vehicle has joined. |
+| `route.send(payload)` | There's a packet for the vehicle. Send the envelope to `envelope.to.point`. It fails until a request has said where the vehicle is. |
 | `route.switch(request)` | A `:to_gateway` message has come. Send the envelope, if there is one. |
 
 A handover takes three wired hops. The new point hears a poll, holds fresh packets back and asks the gateway to switch. The gateway releases the old point. That forwards its undelivered packets and then an end marker, which ends the hold.
 
-`session.counts()` says how many packets were delivered, forwarded, `overflowed` or `stale`. `session.timeouts` counts pauses that ended with no marker, and `vehicle.missed` counts the gaps in what the vehicle got.
+`session.counts()` says how many packets were delivered, forwarded, `overflowed`, `stale` or `abandoned`. `session.timeouts` counts pauses that ended with no marker, and `vehicle.missed` counts the gaps in what the vehicle got.
 
 | Setting | Default | Meaning |
 |-|-|-|
@@ -56,10 +56,24 @@ A handover takes three wired hops. The new point hears a poll, holds fresh packe
 | `Limits.capacity` | 32 packets | A session's buffer, which is set aside when it's made |
 | `Limits.max_pause` | 50 ms | How long fresh packets may be held back |
 | `Limits.wire_timeout` | 200 ms | How long a visit may go with no wired message before the point stops answering its polls. Set it above a handover's wired hops, and below `trial`. |
+| `Limits.check_in_interval` | 1 s | How often a polled point reminds the gateway where the vehicle is, once the visit's end marker has come. It has to be above 0. |
 
 A point whose wire is cut goes quiet, so the vehicle leaves it and then avoids it. That only works if no wired message has come since the visit's first poll. **A wire that's cut later in a visit looks like a gateway with nothing to send,** and the vehicle stays. So stop answering polls when you know that the wire is down. If the old point is dead and there's nothing to send, a good wire is first heard from two hops after `max_pause`, so leave room for that in `wire_timeout` too.
 
-Only packets to the vehicle are handled, and messages are trusted, so authenticate them below this layer. An access point may restart alone. If the vehicle or the gateway restarts, make all of that vehicle's parts anew, and drop its messages that are still on their way. Nothing detects it if you don't, and packets are lost.
+While the vehicle tries a point with no wire, its packets wait at the last point that had one. At 100 packets a second the default buffer covers one such visit, but two in a row overflow it. The loss is counted, and a larger `capacity` prevents it.
+
+Only packets to the vehicle are handled, and messages are trusted, so authenticate them below this layer.
+
+## Restarts
+
+Any part may restart alone, and service comes back by itself. An access point just makes new sessions. The vehicle and the gateway each need a start number, from 1 (the default) to 4,294,967,295, as in `Vehicle.new(points, start: 2)` and `Route<Text>.new(start: 2)`. Raise it by any amount at each restart, and save nothing else. Carry every field of a message, since a `start` or `gateway_start` that's left out is taken to be 1.
+
+- **When the vehicle restarts,** it joins a point by an ordinary handover. Its waiting orders are out of date, so the points drop them as `abandoned`, and packets are numbered from 1 again. `route.restarts` goes up by one, which is your cue to send the current job again.
+- **When the gateway restarts,** it can't send until a handover or a check-in tells it where the vehicle is. The old gateway's packets are still delivered, until the vehicle has had a later one. A vehicle's first joining isn't counted in `restarts`, so a new gateway can't tell whether the vehicle restarted too.
+
+There are two limits:
+- **A start number that isn't raised can't be detected.** The part is taken for its earlier self, and packets may be lost uncounted, or go to the wrong start.
+- **`missed` can't count an earlier gateway's last packets,** such as those left at a point that the new gateway never knew of. It counts the numbers skipped within each start of the gateway, and no later number shows that those were sent.
 
 ## A simulated depot
 
@@ -72,23 +86,29 @@ Ten forklifts drive for ten minutes among 15 stacks and 12 masts, and each is se
     no margin     16,953   10,325      15    599,988     13,844           0       0          0         72ms
     4 places         339        0     198    599,306        912         682     682          0        146ms
 
-On one core, bench/main.stet measured about 26 ns to take a packet from the gateway to the vehicle, and 0.7 µs for a handover that fills the buffer. A handover's cost can grow with the square of `capacity`, which is meant to be small.
+On one core, bench/main.stet measured about 55 ns to take a packet from the gateway to the vehicle, and 1.4 µs for a handover that fills the buffer. A handover's cost can grow with the square of `capacity`, which is meant to be small.
 
 ## What's proved
 
 **One point at a time**
 - Whatever state the points are in, and however late a poll or a reply comes, a vehicle takes packets only from the point that it chose last. A point answers only polls that name it.
-- Among any number of points, on wires that lose, delay, reorder and repeat messages, at most one says `is_serving()`. That proof stops when a pause times out or a point restarts. After either, an old point may still say that it serves, though it can't get a packet to the vehicle. The rule then still holds among the points that get their end markers for later visits.
+- Among any number of points, on wires that lose, delay, reorder and repeat messages, at most one says `is_serving()`. That holds through a vehicle's restarts, but stops when a pause times out, or a point or the gateway restarts. After those, an old point may still say that it serves, though it can't get a packet to the vehicle. The rule then still holds among the points that get their end markers for later visits, once a new gateway has caught up with the old.
 - When a point sends an end marker it has stopped serving and emptied its buffer, unless the vehicle has come back.
 
 **Packets**
-- The gateway numbers packets one after another, and a vehicle takes them only in rising order, so none comes twice. `missed` is exactly the numbers that it skipped.
-- A buffer never holds more than its capacity. Every packet that reaches it is waiting there or is in one of the counts, and `overflowed` counts exactly the new packets that found it full. One that's been kept leaves only by being forwarded, or once the vehicle has it or a later one.
+- The gateway numbers packets one after another, and a vehicle takes them only in rising order, by the gateway's start and then by number. `missed` is exactly the numbers that it skipped within each of those starts.
+- A buffer never holds more than its capacity. Every packet that reaches it is waiting there or is in exactly one of the counts, and `overflowed` counts exactly the new packets that found it full. One that's been kept leaves only by being forwarded, once the vehicle has it or a later one, or when the point hears of a restart of the vehicle.
 - A new point asks the gateway to switch. Until its end marker comes, it asks again at each poll that's `max_pause` or more after it last asked. `timeouts` counts exactly the pauses that such a poll ended.
-- When the gateway switches, it releases the old point. That point forwards all that it has, unless the vehicle has come back. It sends an end marker for each release that it gets in order, as soon as it has had its own.
+- When the gateway switches, it releases the old point. That point forwards all that it has, unless the vehicle has come back or restarted. It sends an end marker for each release that it gets in order, as soon as it has had its own.
 - A pause ends at its end marker, or else at the first poll that comes `max_pause` or more after it began. From then on, a poll is offered the oldest packet in the buffer.
 - A point answers every poll of a visit that it doesn't know to be over, unless it has gone quiet. It goes quiet exactly when such a poll comes `wire_timeout` or more after the visit's first, with no wired message since that one and no packet left in the buffer. It then doesn't say that it serves, and still asks the gateway. Any wired message or a new visit ends the quiet.
 - A reply says `has_more` exactly when the point is pausing or has another packet waiting. After such a reply the vehicle doesn't scan until it has had another, or a poll has gone unanswered.
+
+**Restarts**
+- So long as start numbers are raised, a vehicle gets only packets that were meant for its own start. Across all restarts of all three parts, packets come in the order that they were sent, and none twice, however messages are lost, delayed or repeated.
+- The gateway numbers packets from 1 again, and adds one to `restarts`, exactly when it goes over from one start of the vehicle to a later one.
+- A point learns of a later start from a poll for that point, or from any wired message that names it, and then ignores the polls of earlier starts. `abandoned` counts exactly their packets, whether those were waiting or come later, and they take no room.
+- Once a visit's end marker has come, the point checks in at each poll that's `check_in_interval` or more after it last asked. That's no pause and no timeout, and the point doesn't go quiet in that visit. A new gateway goes by the first request or check-in that it gets.
 
 **Roaming**
 - Every reply of the current visit and every scan that hears a point is a reading, however weak. It moves that point's smoothed signal toward it, by the time since the last reading as a share of `smoothing`, and at most all the way. A point that's new or has been forgotten starts at its reading. A handover keeps every signal as it was.
@@ -102,9 +122,10 @@ The proofs are checked with `Int` payloads. They cover calls that return, and ta
 ## What's only tested
 
 - The parts together, through overlapping handovers. On wires that keep order and lose nothing, every pause ends by its marker, and only a counted overflow loses a packet. With room in the buffers, wires that repeat messages lose none. With timeouts, restarted points, lost, repeated and reordered messages, and late polls and replies, service comes back and the payloads arrive in the order that they were sent.
+- That a vehicle gets new packets again after any restarts of itself and the gateway, in the middle of handovers and beside all those faults, and that `missed` then counts only its own start's packets.
 - That a vehicle settles at a point that works, and gets its packets, beside others that ignore polls or have no wire.
 - Which of `delivered` and `stale` a packet is counted in.
 - That a vehicle does scan, how often and for which points, and learning which point follows which.
 - The default settings.
 
-It's checked at run time that an envelope is given to the session of the point that it names.
+It's checked at run time that an envelope is given to the session of the point that it names, and that `missed` stays within 2^56.
