@@ -1,7 +1,7 @@
 // The vehicle's side of a handover. It decides when to move, and takes packets only from the point
 // that it chose last.
 import ./followers { Followers }
-import ./messages { Packet, Point, Poll, Reply, Start, Visit }
+import ./messages { Packet, Point, Poll, Reply, Serial, Start, Visit }
 import ./scanner { Scanner }
 import ./settings { Dbm, Settings }
 import ./signals { Failure, Signals, Track }
@@ -77,7 +77,9 @@ pub fn Vehicle.poll(self) -> Poll? {
   // A point lets go of whatever a poll confirms, so it mustn't confirm more than has come.
   claim result?.visit == @visit()
   claim if result is some(next) {
-    next.received == @received and next.gateway_start == @gateway_start
+    next.received == @received
+      and next.gateway_start == @gateway_start
+      and next.confirmed() == Serial { start: @gateway_start, number: @received }
   }
 
   Poll { visit: try @visit(), received: @received, gateway_start: @gateway_start }
