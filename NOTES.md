@@ -39,5 +39,5 @@ None.
 - A packet is meant for the vehicle's start that the gateway knew of when sending it. No other start counts it in `missed`.
 - A point learns of a vehicle's later start from a poll for that point, or from any wired message that names it, even a release that it otherwise ignores. It then serves no earlier start and ignores their polls. Their packets, waiting or arriving later, are `abandoned`, even one that the vehicle took and hadn't confirmed. Their releases and end markers still count, since the new start's marker may be waiting for those.
 - Once a visit's end marker has come, the point checks in at each poll that's `check_in_interval` or more after it last asked. A check-in is no pause and no timeout, and never makes the point go quiet. It's a copy of the visit's first request, so a gateway that knows of the visit doesn't answer.
-- A new gateway can't send until a request or a check-in comes, and numbers packets from 1. It can't release a point that it never knew of. If the first to reach it is a late one from an earlier visit, it sends there until the next, and that handover may time out.
+- A new gateway can't send until a request or a check-in comes, and numbers packets from 1. It can't release a point that it never knew of. If the first request to reach it is a late one from an earlier visit, it sends there until a newer one comes, and a pause that's waiting on that may time out.
 - All of an earlier gateway's packets come before a later one's. They're still delivered and forwarded until the vehicle has had a later packet, and then they're `stale`. `missed` carries on, and counts the numbers skipped within each start of the gateway, from 1.
