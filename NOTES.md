@@ -1,11 +1,11 @@
 # Notes
 
 ## Open questions
-None.
+- **What should happen when a session is changed to fewer places than it has packets waiting?** A change should apply at once and keep the waiting packets, but doing both would break rule 4. For now that change is refused, and nothing is altered. The cost is that a mast can't take back places that are in use, even those stranded by a lost release. The other way is to drop the newest packets and count them as overflows, which frees the memory at once but loses orders.
 
 ## Rules that must always hold
 1. A vehicle is served by at most one access point at a time. A point serves a vehicle when the vehicle takes its packets.
-2. A vehicle gets its packets in the order that they were sent, and none twice, across all restarts.
+2. A vehicle gets its packets in the order that they were sent, and none twice, across all restarts and changes of capacity.
 3. No packet vanishes at an access point. Each is still waiting there, or is in exactly one of its counts.
 4. An access point never keeps more of a vehicle's packets than its buffer allows.
 5. A handover never holds packets back for longer than the set pause, even if the old point is dead. A brief pause wins over no loss, and what a late marker, or a lost request or release, costs must show in the counts or in `missed`. Only the last packets before a restart can escape both, by staying in a buffer.
@@ -27,6 +27,8 @@ None.
 - An avoided point's signal and lead are still tracked, so the vehicle may move there the moment that `avoid_for` runs out. It's still swept, and still scanned as a follower. Going unheard doesn't end the avoiding.
 - A lead starts again after a dip below the margin, a scan that hears nothing, a gap of over `forget_after`, or a handover. A tie is never a lead.
 - A full buffer drops the packet that arrives, whether it's fresh or forwarded.
+- A change of capacity applies at once, even in a pause, and alters nothing else: it sends nothing, moves no timer, and brings back no packet that overflowed. It sets the new places aside, or frees those given up. It lasts until that session's next change, through later visits and restarts of the vehicle or the gateway.
+- A capacity below `waiting()` is refused, and isn't remembered for later. That counts packets that are held back, not yet forwarded, or taken and not yet confirmed.
 - Each point counts for itself, and counts a packet as delivered once at most. If the wire repeats a packet and the copies end at two points, both may count it.
 - A new point that gets no end marker asks the gateway again every `max_pause`, for as long as it's polled.
 - The gateway answers such a retry with an end marker, and ignores a copy of the first request. So a point that restarts in the middle of a visit pauses for all of `max_pause`, and counts a timeout.
