@@ -14,6 +14,15 @@ pub data Counts {
   abandoned: Size = 0,   // These were dropped because the vehicle had restarted.
 }
 
+// A capacity was refused, because it was less than the number of packets that are waiting.
+pub data TooManyWaiting { waiting: Size }
+
+TooManyWaiting is Shown {
+  fn text(self) -> Text {
+    "the capacity can't be less than the {@waiting} packets that are waiting"
+  }
+}
+
 pub type Buffer<T: Owned + Copy> {
   pub readonly capacity: Capacity,
   // The latest start of the vehicle that's known here. The packets and serials below are all its
@@ -97,7 +106,7 @@ pub spec fn Buffer.has_let_go(self, was: Buffer<T>, received: Serial) -> Bool {
     and every i in 0..before.size - @packets.size { before[i].serial() <= received }
 }
 
-// All of the buffer's memory is set aside here.
+// All of the memory for this capacity is set aside here.
 pub fn Buffer.new(capacity: Capacity) -> Buffer<T> {
   claim result.capacity == capacity and result.packets.size == 0 and result.counts == Counts {}
   claim result.confirmed == no_serial and result.vehicle_start == 1
@@ -105,6 +114,30 @@ pub fn Buffer.new(capacity: Capacity) -> Buffer<T> {
   var packets = Deque<Packet<T>>()
   packets.reserve(capacity)
   Buffer { capacity, packets }
+}
+
+// Whether this buffer differs from `was` in nothing but its capacity.
+pub spec fn Buffer.has_same_contents(self, was: Buffer<T>) -> Bool {
+  identical(@packets.items(), was.packets.items())
+    and identical(self, Buffer { ..was, capacity: @capacity, packets: @packets })
+}
+
+// Changes the number of places, unless the waiting packets wouldn't fit.
+pub fn Buffer.set_capacity(edit self, capacity: Capacity) fails TooManyWaiting {
+  claim fails == (capacity < old @packets.size)
+  claim if succeeds { @capacity == capacity }
+  claim @has_same_contents(old self)
+  claim if fails or capacity == old @capacity { identical(self, old self) }
+
+  if capacity < @packets.size { fail TooManyWaiting { waiting: @packets.size } }
+  if capacity == @capacity { return }
+
+  // The packets move to new memory, since growing the old could set aside twice what's needed.
+  var packets = Deque<Packet<T>>()
+  packets.reserve(capacity)
+  while @packets.pop_front() is some(packet) { packets.push_back(packet) }
+  @packets = packets
+  @capacity = capacity
 }
 
 // Whether this buffer is `was` after hearing of a start of the vehicle.

@@ -1,3 +1,5 @@
+import sim
+
 fn filled(capacity: Capacity, sequences: [Int]) -> Buffer<Int> {
   var buffer = Buffer<Int>.new(capacity)
   for sequence in sequences {
@@ -39,12 +41,34 @@ test "an earlier gateway's packets go first, until the vehicle has had a later o
   expect buffer.counts == Counts { arrived: 4, delivered: 1, forwarded: 1, stale: 2 }
 }
 
-type Small = Int where 1 <= it <= 12
-type Step = add(Small) | confirm(Small) | forward
+test "a buffer shrinks as far as its waiting packets, and no further" {
+  var buffer = filled(8, [1, 2, 3])
+  expect buffer.set_capacity(2) fails TooManyWaiting { waiting: 3 }
+  expect buffer == filled(8, [1, 2, 3])
+  buffer.set_capacity(3)
+  expect buffer == filled(3, [1, 2, 3])
+}
 
-test "it agrees with a plain list" (capacity: Small, steps: List<Step>) {
+test "a change sets aside what a new buffer would, and filling it takes no more" {
+  capacity = each(2, 99, 101, 1000)
+  var buffer = filled(100, [1, 2]), fresh = filled(1, [])
+  expect sim.bytes_allocated(() => buffer.set_capacity(capacity))
+    == sim.bytes_allocated(() => { fresh = Buffer<Int>.new(capacity) })
+
+  taken_later = sim.bytes_allocated(() => {
+    buffer.set_capacity(capacity)
+    for sequence in 3..=capacity { buffer.add(Packet { sequence, payload: 0 }, meant_for: 1) }
+  })
+
+  expect taken_later == 0 and buffer.packets.size == fresh.capacity
+}
+
+type Small = Int where 1 <= it <= 12
+type Step = add(Small) | confirm(Small) | forward | set_capacity(Small)
+
+test "it agrees with a plain list" (first_capacity: Small, steps: List<Step>) {
+  var capacity = first_capacity, delivered = Set<Int>()
   var buffer = Buffer<Int>.new(capacity), kept = List<Int>(), confirmed = 0, counts = Counts {}
-  var delivered = Set<Int>()
   for step in steps {
     match step {
       :add(sequence) => {
@@ -61,6 +85,12 @@ test "it agrees with a plain list" (capacity: Small, steps: List<Step>) {
         expect buffer.forward()?.payload == oldest.map(sequence => sequence * 10)
         if oldest is not none { counts.forwarded += 1 }
         kept.retain(sequence => sequence != oldest)
+      }
+      :set_capacity(places) => if kept.size <= places {
+        buffer.set_capacity(places)
+        capacity = places
+      } else {
+        expect buffer.set_capacity(places) fails TooManyWaiting { waiting: kept.size }
       }
     }
 
@@ -81,5 +111,6 @@ test "it agrees with a plain list" (capacity: Small, steps: List<Step>) {
     }
 
     expect sequences_in(buffer) == kept.sorted() and buffer.counts == counts
+    expect buffer.capacity == capacity
   }
 }
