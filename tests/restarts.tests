@@ -1,65 +1,18 @@
-// A vehicle or the gateway restarts alone. Buffers have 4 places, and wires take no time.
-import roaming {
-  Counts, Envelope, Limits, Packet, Point, Poll, Request, Route, Session, Start, Vehicle, Visit,
-}
-
-data Site {
-  vehicle: Vehicle = Vehicle.new([0, 1]),
-  route: Route<Text> = Route<Text>.new(),
-  sessions: List<Session<Text>>,
-  requests: Int = 0,  // How many have reached the gateway.
-}
-
-fn at(ms: Int) -> MonotonicTime { MonotonicTime.distant_past() + 1ms * ms }
+// A vehicle or the gateway restarts alone.
+import roaming { Counts, Envelope, Packet, Point, Poll, Request, Route, Start, Vehicle, Visit }
+import ./site { Site, at }
 
 // The gateway has sent A to D. The vehicle has taken A and B at point 0, and has yet to confirm B.
-fn Site.new() -> Site {
-  limits = Limits { capacity: 4 }
-  var site = Site { sessions: [Session<Text>.new(0, limits), Session<Text>.new(1, limits)] }
-  site.join(0, 0)
+fn partly_served() -> Site {
+  var site = Site.new()
   site.send(["A", "B", "C", "D"])
   expect site.poll(2)?.payload == "A" and site.poll(4)?.payload == "B"
   site
 }
 
-// The vehicle finds its first point, and polls it.
-fn Site.join(edit self, point: Point, ms: Int) {
-  @vehicle.note_scan(point, -60, at(ms))
-  expect @vehicle.roam(at(ms))?.to == point and @poll(ms) is none
-}
-
-fn Site.send(edit self, payloads: [Text]) {
-  for payload in payloads { @deliver(@route.send(payload)) }
-}
-
-// Returns the packet that the vehicle takes.
-fn Site.poll(edit self, ms: Int) -> Packet<Text>? {
-  poll = @vehicle.poll() else panic("the vehicle has joined")
-  reply = @sessions[poll.visit.point].answer(poll, at(ms)) else panic("the poll wasn't answered")
-  @flush(poll.visit.point)
-  @vehicle.receive(reply, -60, at(ms))
-}
-
-fn Site.deliver(edit self, envelope: Envelope<Text>) {
-  @sessions[envelope.to.point].receive(envelope)
-  @flush(envelope.to.point)
-}
-
-fn Site.flush(edit self, point: Point) {
-  while @sessions[point].next_outgoing() is some(outgoing) {
-    match outgoing {
-      :to_gateway(request) => {
-        @requests += 1
-        if @route.switch(request) is some(envelope) { @deliver(envelope) }
-      }
-      :to_point(envelope) => @deliver(envelope)
-    }
-  }
-}
-
 // The vehicle comes on again at 100 ms and joins a point. It's sent E to H, and takes just those.
 fn after_restart(start: Start, point: Point) -> Site {
-  var site = Site.new()
+  var site = partly_served()
   site.vehicle = Vehicle.new([0, 1], start: start)
   site.join(point, 100)
   expect site.route.restarts == 1
@@ -104,7 +57,7 @@ test "an earlier start's late poll and request are ignored, and its late packet 
 }
 
 test "a new gateway learns from a check-in where the vehicle is" {
-  var site = Site.new()
+  var site = partly_served()
   site.route = Route<Text>.new(start: 2)
   expect site.poll(999)?.payload == "C" and site.requests == 1
   expect site.route.send("too soon") fails roaming.NotAttached {}
@@ -120,7 +73,7 @@ test "a new gateway learns from a check-in where the vehicle is" {
 }
 
 test "an old gateway's late packet is stale, and the new one's lost packet is missed" {
-  var site = Site.new()
+  var site = partly_served()
   delayed = site.route.send("X")
   site.route = Route<Text>.new(start: 2)
   expect site.poll(6)?.payload == "C" and site.poll(8)?.payload == "D" and site.poll(1000) is none

@@ -1,0 +1,54 @@
+// A vehicle, a gateway and two access points. Buffers have 4 places, and wires take no time.
+import roaming { Envelope, Limits, Packet, Point, Route, Session, Vehicle }
+
+pub data Site {
+  vehicle: Vehicle = Vehicle.new([0, 1]),
+  route: Route<Text> = Route<Text>.new(),
+  sessions: List<Session<Text>>,
+  requests: Int = 0,  // How many have reached the gateway.
+}
+
+pub fn at(ms: Int) -> MonotonicTime { MonotonicTime.distant_past() + 1ms * ms }
+
+// The vehicle first polls point 0 at 0 ms.
+pub fn Site.new() -> Site {
+  limits = Limits { capacity: 4 }
+  var site = Site { sessions: [Session<Text>.new(0, limits), Session<Text>.new(1, limits)] }
+  site.join(0, 0)
+  site
+}
+
+// The vehicle finds its first point, and polls it.
+pub fn Site.join(edit self, point: Point, ms: Int) {
+  @vehicle.note_scan(point, -60, at(ms))
+  expect @vehicle.roam(at(ms))?.to == point and @poll(ms) is none
+}
+
+pub fn Site.send(edit self, payloads: [Text]) {
+  for payload in payloads { @deliver(@route.send(payload)) }
+}
+
+// Returns the packet that the vehicle takes.
+pub fn Site.poll(edit self, ms: Int) -> Packet<Text>? {
+  poll = @vehicle.poll() else panic("the vehicle has joined")
+  reply = @sessions[poll.visit.point].answer(poll, at(ms)) else panic("the poll wasn't answered")
+  @flush(poll.visit.point)
+  @vehicle.receive(reply, -60, at(ms))
+}
+
+pub fn Site.deliver(edit self, envelope: Envelope<Text>) {
+  @sessions[envelope.to.point].receive(envelope)
+  @flush(envelope.to.point)
+}
+
+fn Site.flush(edit self, point: Point) {
+  while @sessions[point].next_outgoing() is some(outgoing) {
+    match outgoing {
+      :to_gateway(request) => {
+        @requests += 1
+        if @route.switch(request) is some(envelope) { @deliver(envelope) }
+      }
+      :to_point(envelope) => @deliver(envelope)
+    }
+  }
+}
