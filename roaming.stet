@@ -30,6 +30,7 @@ pub type Session<T: Owned + Copy> = session.Session<T>
 pub type Limits = session.Limits
 pub type Capacity = buffer.Capacity
 pub type Counts = buffer.Counts
+pub type TooManyWaiting = buffer.TooManyWaiting
 
 // What the caller carries between them.
 pub type Point = messages.Point

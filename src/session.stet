@@ -3,7 +3,7 @@
 // The new point hears a poll, starts to hold packets back, and asks the gateway to switch. The
 // gateway releases the old point, which forwards what it still has and then an end marker. That
 // ends the hold.
-import ./buffer { Buffer, Capacity, Counts }
+import ./buffer { Buffer, Capacity, Counts, TooManyWaiting }
 import ./messages {
   Envelope, Outgoing, Packet, Point, Poll, Reply, Request, Serial, Start, Visit, first_serial,
   no_serial,
@@ -54,8 +54,8 @@ pub type Session<T: Owned + Copy> {
       and @max_pause == old @max_pause
       and @wire_timeout == old @wire_timeout
       and @check_in_interval == old @check_in_interval
-      and @buffer.capacity == old @buffer.capacity
   }
+  claim every pub method except [set_capacity] { @buffer.capacity == old @buffer.capacity }
   claim every pub method except [answer] {
     @buffer.confirmed
         == (if @buffer.vehicle_start == old @buffer.vehicle_start {
@@ -126,6 +126,23 @@ pub fn Session.counts(self) -> Counts { @buffer.counts }
 
 // How many packets are in the buffer.
 pub fn Session.waiting(self) -> Size { @buffer.packets.size }
+
+// How many packets the buffer has room for, including those that are in it.
+pub fn Session.capacity(self) -> Capacity { @buffer.capacity }
+
+// Changes the capacity at once, and sets aside or frees the memory. If more packets are waiting
+// than would fit, it fails and changes nothing. It adds nothing for `next_outgoing`.
+pub fn Session.set_capacity(edit self, capacity: Capacity) fails TooManyWaiting {
+  claim fails == (capacity < (old self).waiting())
+  claim if succeeds { @capacity() == capacity and @buffer.capacity == capacity }
+  claim if fails or capacity == (old self).capacity() { identical(self, old self) }
+
+  // No packet, count, visit, pause, timer or unsent message is touched.
+  claim @buffer.has_same_contents(old @buffer)
+  claim identical(self, Session { ..old self, buffer: @buffer })
+
+  @buffer.set_capacity(capacity)
+}
 
 // Whether this point is ready to give the vehicle its packets.
 pub fn Session.is_serving(self) -> Bool {

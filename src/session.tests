@@ -253,6 +253,28 @@ test "check-ins wait for the marker, and are timed from the last retry" {
   }
 }
 
+test "a change of capacity neither puts off the quiet nor ends it" {
+  var session = joined(1)
+  expect session.offer(poll(1, 0), 100ms) == 0
+  session.set_capacity(1)
+  expect session.offer(poll(1, 0), 199ms) == 0 and session.answer(poll(1, 0), at(200ms)) is none
+  session.set_capacity(64)
+  expect session.answer(poll(1, 0), at(201ms)) is none
+}
+
+test "a change of capacity keeps what has yet to be sent, and lasts into the next visit" {
+  var session = serving([1, 2])
+  session.hand_release(1)
+  _ = session.offer(poll(3, 0))
+  session.set_capacity(2)
+  expect session.drain()
+    == [request_for(3), onward(2, packet(1)), onward(2, packet(2)), onward(2, :end_marker)]
+
+  _ = session.offer(poll(5, 0))
+  for sequence in 3..=5 { session.hand(5, packet(sequence)) }
+  expect session.waiting() == 2 and session.counts().overflowed == 1
+}
+
 const restarted = Visit { number: 1, point: here, start: 2 }
 
 test "any wired message that names a later start ends the service of an earlier one" {

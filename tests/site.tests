@@ -6,6 +6,8 @@ pub data Site {
   route: Route<Text> = Route<Text>.new(),
   sessions: List<Session<Text>>,
   requests: Int = 0,  // How many have reached the gateway.
+  delays_releases: Bool = false,
+  delayed: List<Envelope<Text>> = [],  // These arrive only when a test delivers them.
 }
 
 pub fn at(ms: Int) -> MonotonicTime { MonotonicTime.distant_past() + 1ms * ms }
@@ -18,7 +20,7 @@ pub fn Site.new() -> Site {
   site
 }
 
-// The vehicle finds its first point, and polls it.
+// The vehicle, which has no working link, finds a point and polls it.
 pub fn Site.join(edit self, point: Point, ms: Int) {
   @vehicle.note_scan(point, -60, at(ms))
   expect @vehicle.roam(at(ms))?.to == point and @poll(ms) is none
@@ -46,7 +48,12 @@ fn Site.flush(edit self, point: Point) {
     match outgoing {
       :to_gateway(request) => {
         @requests += 1
-        if @route.switch(request) is some(envelope) { @deliver(envelope) }
+        envelope = @route.switch(request) else continue
+        if @delays_releases and envelope.message is :release(_) {
+          @delayed.push(envelope)
+        } else {
+          @deliver(envelope)
+        }
       }
       :to_point(envelope) => @deliver(envelope)
     }
