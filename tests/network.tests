@@ -22,6 +22,7 @@ data Network {
   route: Route<Int> = Route<Int>.new(),
   limits: Limits,
   sessions: List<Session<Int>>,
+  resized: Map<Point, Int> = Map(),  // The capacities that have been changed from `limits`.
   wires: List<InFlight> = [],
   polls: List<Poll> = [],
   replies: List<(Point, Reply<Int>)> = [],  // Each is kept with the point that really sent it.
@@ -368,6 +369,7 @@ fn Network.suffer(edit self, fault: Fault) {
     :overtake(pick) => if in_flight > 0 { @deliver(Int(pick) % in_flight) }
     :restart(point) => {
       @sessions[point] = Session<Int>.new(point, @limits)
+      _ = @resized.swap_remove(point)
       if point == @chosen { @polled = none }
     }
     :wait(ms) => @now += 1ms * Int(ms)
@@ -510,7 +512,32 @@ test "on sound wires a vehicle's restart is an ordinary handover" (
   check_vehicle_restarts(capacity else steps.size + 1, steps)
 }
 
-type Event = fault(Fault) | restart_vehicle(Nearby, u8) | restart_gateway(u8) | check_in
+// A change is made unless the point's packets wouldn't fit.
+fn Network.resize(edit self, point: Point, capacity: Int) {
+  waiting = @sessions[point].waiting()
+  if capacity < waiting {
+    expect @sessions[point].set_capacity(capacity) fails roaming.TooManyWaiting { waiting }
+  } else {
+    @sessions[point].set_capacity(capacity)
+    @resized[point] = capacity
+  }
+
+  expect @sessions[point].next_outgoing() is none
+}
+
+fn Network.check_capacities(self) {
+  for session in @sessions {
+    capacity = @resized.get(session.point) else @limits.capacity
+    expect session.capacity() == capacity and session.waiting() <= capacity
+  }
+}
+
+type Event =
+  | fault(Fault)
+  | restart_vehicle(Nearby, u8)
+  | restart_gateway(u8)
+  | check_in
+  | resize(Nearby, Tight)
 
 fn check_all_restarts(capacity: Int, events: [Event]) {
   var network = Network.new(capacity)
@@ -523,8 +550,10 @@ fn check_all_restarts(capacity: Int, events: [Event]) {
         network.now += network.limits.check_in_interval
         network.poll()
       }
+      :resize(point, places) => network.resize(point, places)
     }
 
+    network.check_capacities()
     serving: List<Point> = if network.is_cut_off() { [] } else { [network.chosen] }
     expect network.servers() == serving and network.vehicle.missed == network.gaps()
     expect network.route.restarts == network.told_of.count(start => start > network.told_of[0])
@@ -556,4 +585,44 @@ test "the same holds of restarts over long runs" (seed: u32, capacity: Tight?) {
 
   check_vehicle_restarts(capacity else 151, steps)
   check_all_restarts(capacity else 151, events)
+}
+
+// A step with a point and a capacity first makes that change.
+fn check_resizing(steps: [((Nearby, Tight)?, Step)]) {
+  var network = Network.new(4)
+  for (change, step) in steps {
+    if change is some((point, capacity)) { network.resize(point, capacity) }
+    network.run(step)
+    network.check_capacities()
+  }
+
+  network.settle()
+  expect network.sessions.all(session => session.timeouts == 0)
+  overflowed = network.sessions.sum(session => session.counts().overflowed)
+  expect network.delivered.is_sorted() and Set.of(network.delivered).size == network.delivered.size
+  expect network.delivered.size + overflowed == network.sent
+}
+
+test "as capacities change on sound wires, only a counted overflow loses a packet" (
+  steps: List<((Nearby, Tight)?, Step)>,
+) {
+  check_resizing(steps)
+}
+
+test "changes of capacity keep order over long runs, among faults and restarts" (seed: u32) {
+  var rng = random.new(seed), steps = List<((Nearby, Tight)?, Step)>(), events = List<Event>()
+  for _ in 0..150 {
+    step = random_step(edit rng)
+    point = u16(rng.below(3))
+    capacity = 1 + rng.below(4)
+    is_changed = rng.chance(0.3)
+    steps.push((if is_changed { (point, capacity) } else { none }, step))
+    if is_changed { events.push(:resize(point, capacity)) }
+    for fault in with_mishaps(step, edit rng) { events.push(:fault(fault)) }
+    upsets = [Event.restart_vehicle(point, 0), :restart_gateway(0), :check_in]
+    if rng.chance(0.05) { events.push(upsets[rng.below(upsets.size)]) }
+  }
+
+  check_resizing(steps)
+  check_all_restarts(4, events)
 }
