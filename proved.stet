@@ -1,6 +1,7 @@
 // Laws about runs of calls. This file is only here for its proofs.
 part proofs/avoidance, proofs/in_order, proofs/one_point, proofs/one_ready, proofs/quiet
 
+import ./src/buffer { Capacity }
 import ./src/messages {
   Envelope, Packet, Point, Poll, Reply, Request, Serial, Start, Visit, first_serial, no_serial,
 }

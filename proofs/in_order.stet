@@ -1,5 +1,5 @@
-// Across all restarts, a vehicle gets only the packets that were meant for its own start, in the
-// order that they were sent, and none twice.
+// Across all restarts and changes of capacity, a vehicle gets only the packets that were meant for
+// its own start, in the order that they were sent, and none twice.
 part of proved
 
 // The vehicle's start that the gateway knew of when it sent a packet, and the packet's serial.
@@ -83,6 +83,12 @@ pub fn Stream.restart_gateway(edit self, start: Start) {
 // A point that restarts is a new session, and its old one may never be called again.
 pub fn Stream.add_session(edit self, point: Point, limits: Limits) {
   @sessions.push(Session<Int>.new(point, limits))
+}
+
+pub fn Stream.set_capacity(edit self, session: Size, capacity: Capacity) {
+  if session < @sessions.size {
+    @sessions[session].set_capacity(capacity) catch _ {}
+  }
 }
 
 pub fn Stream.switch(edit self, request: Request) {

@@ -103,6 +103,12 @@ pub fn Depot.restart_gateway(edit self, start: Start) {
   @has_restarted = true
 }
 
+pub fn Depot.set_capacity(edit self, point: Point, capacity: Capacity) {
+  if point < @sessions.size {
+    @sessions[point].set_capacity(capacity) catch _ {}
+  }
+}
+
 pub fn Depot.send(edit self, payload: Int) {
   envelope = @route.send(payload) catch _ { return }
   @sent.push(envelope)

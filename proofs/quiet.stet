@@ -1,7 +1,11 @@
 // A point with no wire doesn't keep a vehicle by answering it, and one with a wire does answer.
 part of proved
 
-pub type SessionCall = answer(Poll, MonotonicTime) | receive(Envelope<Int>) | next_outgoing
+pub type SessionCall =
+  | answer(Poll, MonotonicTime)
+  | receive(Envelope<Int>)
+  | next_outgoing
+  | set_capacity(Capacity)
 
 // Says which polls get a reply, from what the caller has seen alone. A point keeps quiet from the
 // poll that finds it with no packet left, `wire_timeout` or more after the visit's first, unless a
@@ -47,6 +51,7 @@ pub fn replies_follow_wire(point: Point, limits: Limits, calls: [SessionCall]) -
         }
       }
       :next_outgoing => _ = session.next_outgoing()
+      :set_capacity(capacity) => session.set_capacity(capacity) catch _ {}
     }
 
     if is_quiet and session.is_serving() { return false }
