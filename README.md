@@ -53,7 +53,7 @@ A handover takes three wired hops. The new point hears a poll, holds fresh packe
 | `Settings.avoid_for` | 30 s | How long a point is avoided after a failed visit, unless the vehicle joins it again. With 0 s, nothing is avoided. |
 | `Settings.scan_interval` | 20 ms | The least time between scans, while polls are answered |
 | `Settings.forget_after` | 500 ms | How long an unheard neighbor is remembered. Keep it above the time that 8 scans really take, which is more than 8 scan intervals on a slow or busy radio. |
-| `Limits.capacity` | 32 packets | A session's buffer, which is set aside when it's made |
+| `Limits.capacity` | 32 packets | A session's buffer, which is set aside when it's made. `set_capacity` changes it later. |
 | `Limits.max_pause` | 50 ms | How long fresh packets may be held back |
 | `Limits.wire_timeout` | 200 ms | How long a visit may go with no wired message before the point stops answering its polls. Set it above a handover's wired hops, and below `trial`. |
 | `Limits.check_in_interval` | 1 s | How often a polled point reminds the gateway where the vehicle is, once the visit's end marker has come. It has to be above 0. |
@@ -61,6 +61,10 @@ A handover takes three wired hops. The new point hears a poll, holds fresh packe
 A point whose wire is cut goes quiet, so the vehicle leaves it and then avoids it. That only works if no wired message has come since the visit's first poll. **A wire that's cut later in a visit looks like a gateway with nothing to send,** and the vehicle stays. So stop answering polls when you know that the wire is down. If the old point is dead and there's nothing to send, a good wire is first heard from two hops after `max_pause`, so leave room for that in `wire_timeout` too.
 
 While the vehicle tries a point with no wire, its packets wait at the last point that had one. At 100 packets a second the default buffer covers one such visit, but two in a row overflow it. The loss is counted, and a larger `capacity` prevents it.
+
+To change a running session's capacity, up or down to as little as 1, call `session.set_capacity(64)`. `session.capacity()` says what it is now. The change applies at once, even during a pause, and sets aside or frees the memory. The session keeps its visit, packets, counts and timers, and there's nothing to send. It's for that session alone, and lasts until its next change, through later visits and restarts of the vehicle or the gateway. The old and the new memory are both held during the call.
+
+**A capacity below `session.waiting()` is refused:** the call fails with `TooManyWaiting`, and changes nothing. To get down to 8 places, take back what's free with `session.set_capacity(max(8, session.waiting()))`, and call it again once more packets have gone.
 
 Only packets to the vehicle are handled, and messages are trusted, so authenticate them below this layer.
 
@@ -98,6 +102,7 @@ On one core, bench/main.stet measured about 55 ns to take a packet from the gate
 **Packets**
 - The gateway numbers packets one after another, and a vehicle takes them only in rising order, by the gateway's start and then by number. `missed` is exactly the numbers that it skipped within each of those starts.
 - A buffer never holds more than its capacity. Every packet that reaches it is waiting there or is in exactly one of the counts, and `overflowed` counts exactly the new packets that found it full. One that's been kept leaves only by being forwarded, once the vehicle has it or a later one, or when the point hears of a restart of the vehicle.
+- `set_capacity` fails exactly when more packets are waiting than would fit. Otherwise it sets the capacity, which no other call changes. It alters nothing else in the session, so it can't lose, repeat or reorder a packet, send anything, or move a pause, a check-in or the quiet.
 - A new point asks the gateway to switch. Until its end marker comes, it asks again at each poll that's `max_pause` or more after it last asked. `timeouts` counts exactly the pauses that such a poll ended.
 - When the gateway switches, it releases the old point. That point forwards all that it has, unless the vehicle has come back or restarted. It sends an end marker for each release that it gets in order, as soon as it has had its own.
 - A pause ends at its end marker, or else at the first poll that comes `max_pause` or more after it began. From then on, a poll is offered the oldest packet in the buffer.
@@ -105,7 +110,7 @@ On one core, bench/main.stet measured about 55 ns to take a packet from the gate
 - A reply says `has_more` exactly when the point is pausing or has another packet waiting. After such a reply the vehicle doesn't scan until it has had another, or a poll has gone unanswered.
 
 **Restarts**
-- So long as start numbers are raised, a vehicle gets only packets that were meant for its own start. Across all restarts of all three parts, packets come in the order that they were sent, and none twice, however messages are lost, delayed or repeated.
+- So long as start numbers are raised, a vehicle gets only packets that were meant for its own start. Across all restarts of all three parts, and any changes of capacity, packets come in the order that they were sent, and none twice, however messages are lost, delayed or repeated.
 - The gateway numbers packets from 1 again, and adds one to `restarts`, exactly when it goes over from one start of the vehicle to a later one.
 - A point learns of a later start from a poll for that point, or from any wired message that names it, and then ignores the polls of earlier starts. `abandoned` counts exactly their packets, whether those were waiting or come later, and they take no room.
 - Once a visit's end marker has come, the point checks in at each poll that's `check_in_interval` or more after it last asked. That's no pause and no timeout, and the point doesn't go quiet in that visit. A new gateway goes by the first request or check-in that it gets.
@@ -124,6 +129,7 @@ The proofs are checked with `Int` payloads. They cover calls that return, and ta
 - The parts together, through overlapping handovers. On wires that keep order and lose nothing, every pause ends by its marker, and only a counted overflow loses a packet. With room in the buffers, wires that repeat messages lose none. With timeouts, restarted points, lost, repeated and reordered messages, and late polls and replies, service comes back and the payloads arrive in the order that they were sent.
 - That a vehicle gets new packets again after any restarts of itself and the gateway, in the middle of handovers and beside all those faults, and that `missed` then counts only its own start's packets.
 - That a vehicle settles at a point that works, and gets its packets, beside others that ignore polls or have no wire.
+- That a change of capacity sets aside just the memory that a new session would. That the old memory is freed was measured by hand.
 - Which of `delivered` and `stale` a packet is counted in.
 - That a vehicle does scan, how often and for which points, and learning which point follows which.
 - The default settings.
