@@ -27,8 +27,8 @@
 - An avoided point's signal and lead are still tracked, so the vehicle may move there the moment that `avoid_for` runs out. It's still swept, and still scanned as a follower. Going unheard doesn't end the avoiding.
 - A lead starts again after a dip below the margin, a scan that hears nothing, a gap of over `forget_after`, or a handover. A tie is never a lead.
 - A full buffer drops the packet that arrives, whether it's fresh or forwarded.
-- A change of capacity applies at once, even in a pause, and alters nothing else: it sends nothing, moves no timer, and brings back no packet that overflowed. It sets the new places aside, or frees those given up. It lasts until that session's next change, through later visits and restarts of the vehicle or the gateway.
-- A capacity below `waiting()` is refused, and isn't remembered for later. That counts packets that are held back, not yet forwarded, or taken and not yet confirmed.
+- A change of capacity applies to fresh and forwarded packets alike, and brings back none that has overflowed.
+- A refused capacity isn't remembered for later. The waiting packets that it has to fit include those that are held back, not yet forwarded, or taken and not yet confirmed.
 - Each point counts for itself, and counts a packet as delivered once at most. If the wire repeats a packet and the copies end at two points, both may count it.
 - A new point that gets no end marker asks the gateway again every `max_pause`, for as long as it's polled.
 - The gateway answers such a retry with an end marker, and ignores a copy of the first request. So a point that restarts in the middle of a visit pauses for all of `max_pause`, and counts a timeout.
