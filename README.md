@@ -94,42 +94,48 @@ On one core, bench/main.stet measured about 55 ns to take a packet from the gate
 
 ## What's proved
 
+These rules take it that start numbers are raised, and that the times, readings and unanswered polls that you report are true. None of them says that a packet does reach the vehicle. That's only tested.
+
 **One point at a time**
 - Whatever state the points are in, and however late a poll or a reply comes, a vehicle takes packets only from the point that it chose last. A point answers only polls that name it.
-- Among any number of points, on wires that lose, delay, reorder and repeat messages, at most one says `is_serving()`. That holds through a vehicle's restarts, but stops when a pause times out, or a point or the gateway restarts. After those, an old point may still say that it serves, though it can't get a packet to the vehicle. The rule then still holds among the points that get their end markers for later visits, once a new gateway has caught up with the old.
+- At most one point says `is_serving()`, until a pause times out, or a point or the gateway restarts. That holds for any number of points, through a vehicle's restarts, and on wires that lose, delay, reorder and repeat messages.
+- After such a timeout or restart, an old point may still say that it serves, though it can't get a packet to the vehicle. Among the points that get their end markers for later visits, at most one says so. A new gateway first has to hear of the last visit that the old one knew of, or a later one.
 - When a point sends an end marker it has stopped serving and emptied its buffer, unless the vehicle has come back.
 
 **Packets**
 - The gateway numbers packets one after another, and a vehicle takes them only in rising order, by the gateway's start and then by number. `missed` is exactly the numbers that it skipped within each of those starts.
-- A buffer never holds more than its capacity. Every packet that reaches it is waiting there or is in exactly one of the counts, and `overflowed` counts exactly the new packets that found it full. One that's been kept leaves only by being forwarded, once the vehicle has it or a later one, or when the point hears of a restart of the vehicle.
-- `set_capacity` fails exactly when more packets are waiting than would fit. Otherwise it sets the capacity, which no other call changes. It alters nothing else in the session, so it can't lose, repeat or reorder a packet, send anything, or move a pause, a check-in or the quiet.
+- A buffer never holds more packets than its capacity. Every packet that reaches it is waiting there or is in exactly one of the counts, and `overflowed` counts exactly the new packets that found it full.
+- A waiting packet leaves its session in only three ways: it's forwarded, the vehicle confirms it or a later one, or the point hears that the vehicle has restarted. A point's own restart loses its waiting packets and its counts.
+- `set_capacity` fails exactly when more packets are waiting than would fit. Otherwise it sets the capacity, which no other call changes. It alters nothing else: it keeps the waiting packets in order, sends nothing, and moves no timer. It keeps no room for packets that are still on their way, so shrinking in a pause can make the forwarded ones overflow.
 - A new point asks the gateway to switch. Until its end marker comes, it asks again at each poll that's `max_pause` or more after it last asked. `timeouts` counts exactly the pauses that such a poll ended.
-- When the gateway switches, it releases the old point. That point forwards all that it has, unless the vehicle has come back or restarted. It sends an end marker for each release that it gets in order, as soon as it has had its own.
+- When the gateway switches, it releases the last point that it knew of. If the release arrives, that point forwards all that it has, unless the vehicle has come back or restarted. It then sends an end marker, as soon as it has had its own. A release that's a repeat, or that a later one has overtaken, gets no marker.
 - A pause ends at its end marker, or else at the first poll that comes `max_pause` or more after it began. From then on, a poll is offered the oldest packet in the buffer.
-- A point answers every poll of a visit that it doesn't know to be over, unless it has gone quiet. It goes quiet exactly when such a poll comes `wire_timeout` or more after the visit's first, with no wired message since that one and no packet left in the buffer. It then doesn't say that it serves, and still asks the gateway. Any wired message or a new visit ends the quiet.
+- A point answers every poll that names it, unless it knows that the visit is over, or it has gone quiet.
+- It goes quiet exactly when a poll of the current visit finds that `wire_timeout` has passed since the visit's first poll, no wired message has come in that time, and the buffer is empty. A quiet point doesn't say that it serves, and still asks the gateway. Any wired message or a new visit ends the quiet.
 - A reply says `has_more` exactly when the point is pausing or has another packet waiting. After such a reply the vehicle doesn't scan until it has had another, or a poll has gone unanswered.
 
 **Restarts**
-- So long as start numbers are raised, a vehicle gets only packets that were meant for its own start. Across all restarts of all three parts, and any changes of capacity, packets come in the order that they were sent, and none twice, however messages are lost, delayed or repeated.
+- A packet is meant for the vehicle's start that the gateway knew of when sending it, and no other start gets it. Across all restarts of all three parts, and any changes of capacity, packets come in the order that they were sent, and none twice, however messages are lost, delayed or repeated.
 - The gateway numbers packets from 1 again, and adds one to `restarts`, exactly when it goes over from one start of the vehicle to a later one.
-- A point learns of a later start from a poll for that point, or from any wired message that names it, and then ignores the polls of earlier starts. `abandoned` counts exactly their packets, whether those were waiting or come later, and they take no room.
+- A point learns of a later start from a poll for that point, or from any wired message that names it, and then ignores the polls of earlier starts. `abandoned` counts exactly the packets for those starts, whether those were waiting or come later, and they take no room.
 - Once a visit's end marker has come, the point checks in at each poll that's `check_in_interval` or more after it last asked. That's no pause and no timeout, and the point doesn't go quiet in that visit. A new gateway goes by the first request or check-in that it gets.
 
 **Roaming**
 - Every reply of the current visit and every scan that hears a point is a reading, however weak. It moves that point's smoothed signal toward it, by the time since the last reading as a share of `smoothing`, and at most all the way. A point that's new or has been forgotten starts at its reading. A handover keeps every signal as it was.
 - A link works from its handover on, except while the polls since its last reply have gone unanswered for `lost_after` and number at least `lost_polls`. An empty reply counts, and one from an earlier visit doesn't.
-- A working link is left only for a point whose smoothed signal is better by the margin, and never within `dwell` of a moment when it wasn't. A lost link is left only for a point that has been heard since the silence began.
+- A working link is left only for a point whose smoothed signal has stayed better by the margin for all of `dwell`. That goes by the readings alone, however few. With the defaults, two that are 500 ms apart are enough, and the last may be 500 ms old.
+- A lost link is left only for a point that has been heard since the silence began.
 - A point is avoided exactly when its latest visit failed, and was left less than `avoid_for` ago. A working link is never left for an avoided point.
-- `roam` does move when a point that was heard within `forget_after` has earned it, and takes the strongest such point that isn't avoided. If the link is lost and they're all avoided, it still moves, to the one that failed first.
+- `roam` does move when these rules let it go to a point that was heard within `forget_after`, and takes the strongest such point that isn't avoided. If the link is lost and they're all avoided, it still moves, to the one that failed first. A lead has to start again after a handover, a scan that hears nothing, or a gap of over `forget_after`.
 
-The proofs are checked with `Int` payloads. They cover calls that return, and take the times, readings and unanswered polls that you report as true. The laws about many calls are in [proved.stet](proved.stet) and [proofs/](proofs).
+The proofs are checked with `Int` payloads, and cover calls that return. The laws about many calls are in [proved.stet](proved.stet) and [proofs/](proofs).
 
 ## What's only tested
 
 - The parts together, through overlapping handovers. On wires that keep order and lose nothing, every pause ends by its marker, and only a counted overflow loses a packet. With room in the buffers, wires that repeat messages lose none. With timeouts, restarted points, lost, repeated and reordered messages, and late polls and replies, service comes back and the payloads arrive in the order that they were sent.
 - That a vehicle gets new packets again after any restarts of itself and the gateway, in the middle of handovers and beside all those faults, and that `missed` then counts only its own start's packets.
 - That a vehicle settles at a point that works, and gets its packets, beside others that ignore polls or have no wire.
-- That a change of capacity sets aside just the memory that a new session would. That the old memory is freed was measured by hand.
+- That a change of capacity sets aside just the memory that a new session would. That the old memory is freed was measured by hand. Once a vehicle has restarted, a buffer can take up to twice what was set aside, which is a bug that [REVIEWS.md](REVIEWS.md) describes.
 - Which of `delivered` and `stale` a packet is counted in.
 - That a vehicle does scan, how often and for which points, and learning which point follows which.
 - The default settings.
