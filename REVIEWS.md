@@ -28,3 +28,39 @@ These keep to the rules as they're written, but could hurt a user. The worst is 
 7. **A gateway outage makes the vehicle avoid good points.** It came on during a 1 s outage, and then stayed at -88 dBm for over 20 s, beside a sound point at -50 dBm.
 8. **A link that's always busy is never left.** At 500 packets a second, the vehicle stayed at -90 dBm for the whole 60 s, beside a point at -40 dBm.
 9. **Nothing limits a capacity.** `set_capacity(1 << 56)` ended the whole program as out of memory, and `catch` didn't stop that. README.md doesn't warn of it. Forwarding 100,000 packets ahead of 100,000 held ones took 15 s, which is the square cost that it does mention.
+
+## 2027-01-07, second review, of 3af5647
+
+Three bugs: a vehicle can pass over a working point for half a minute, and two of README.md's promises about loss don't hold. All the losses were counted, and no packet came twice or out of order. The memory bug above is still open.
+
+### What was tried
+This review looked where the first didn't, through the public calls, from callers that aren't committed. Unless it says otherwise, settings are the defaults, a radio turn and a wired hop take 2 ms each, and 100 packets are sent a second.
+- 20,000 runs with random `Settings` and `Limits`, 1 to 30 points, lossy radios and changes of capacity, on sound wires with no pause timing out. That was 678,555 handovers. The points' `delivered` always added up to what the vehicle got, nothing was `stale` or stranded, and the vehicle ended at the best point. In an earlier 4,000, eight didn't settle, and they did once `wire_timeout` was above the wired hops, as README.md asks.
+- Faulty points among 3 to 129 listed ones, radio turns of 1 to 20 ms, slow and one-way wires, and lost scans and polls.
+- What a buffer allocates when it wraps around, takes packets out of order, is copied, or refills after forwarding. It allocated nothing.
+- From another project, polls, replies, requests and packets carried as JSON, with a record as the payload and the highest point and start numbers.
+- The depot with odd arguments, 150 forklifts and an 8-hour shift, the benchmark, and `stet release`. All were sound.
+
+### Bug 1: a vehicle swaps between two dead points for 28 s, beside one that works
+- **Input.** The vehicle lists points 0 to 7, and a radio turn takes 5 ms. It's served by point 3 at -60 dBm, which goes out of range at 1 s. From then on it hears points 0, 1 and 2 at -70, -50 and -52 dBm, and no others. Those three have no wire, and point 0 gets its wire back at 3 s. The radio loses nothing.
+- **Right answer.** The vehicle tries point 0 again within a second or so. All three are avoided, and then it should take "the one that failed first", which is point 0. README.md also says that it settles at a point that works, beside others that have no wire. When it lists 7 points or 9, packets come again at 3.2 s and 3.5 s.
+- **What it did.** Packets came again at 31.6 s, once `avoid_for` had run out. In that time it made 108 handovers, all but the last between points 1 and 2, although its scans heard point 0 111 times. It lost 3,025 packets, against 212 and 239. No proved rule is broken, since NOTES.md only lets it choose a point "heard since the silence began".
+- **How often.** It depends on the number of points and the radio's timing. It also happened with 22 points, with 6 or 16 points at 8 ms a turn, and with 24 or 47 at 2 ms when point 0 ignored polls for the first 2 s. A lossy radio shortens it. In a like run that lost 1% of polls, the median wait was 3.9 s and the worst of 21 was 13 s.
+
+### Bug 2: one cut wire overflows the default buffer, if the link before it was lost
+- **Input.** Point 0 is at -60 dBm, and goes out of range at 1 s. Point 1 is at -65 dBm and has no wire. Point 2 is at -70 dBm and works.
+- **Right answer.** Nothing is lost. README.md says of a point with no wire, "At 100 packets a second the default buffer covers one such visit", and the owner has only accepted a loss for two in a row. This is the usual kind of handover: 198 of the depot's 324 follow a lost link.
+- **What it did.** The vehicle joined point 1 at 1.064 s and point 2 at 1.326 s. One packet overflowed at point 0 and one at point 2, and `missed` was 2. Two other timings lost 1 each, and it was the same among 12 and 50 points. Without point 1, nothing was lost.
+
+### Bug 3: sound wires lose the forwarded packets once a hop takes 17 ms, and README.md says that they can't
+- **Input.** Point 0 is at -60 dBm, and goes out of range at 1 s. Point 1 is at -70 dBm. Every wired hop takes 17 ms, and the wires keep order and lose nothing.
+- **Right answer.** README.md says, "On wires that keep order and lose nothing, every pause ends by its marker, and only a counted overflow loses a packet." It tells the user to set `wire_timeout` above the wired hops, but not `max_pause`. NOTES.md's rule 5 allows this loss, so it may be README.md that's wrong.
+- **What it did.** The pause timed out, 10 packets were dropped as `stale`, and `missed` was 10, with no overflow. At 16 ms a hop nothing was lost, and at 30 ms 13 were.
+
+### For the owner to decide
+These keep to the rules as they're written, and aren't in the list above. The worst is first.
+1. **A vehicle that restarts without raising its number can get nothing at all.** The number is 1 if it's left out. After 20 visits the vehicle restarted that way, and got none of the next 6,000 packets. It stayed on its link with `missed` at 0, and only the point's `overflowed` showed it. README.md says just that packets "may be lost".
+2. **Enlarging only the mast that overflows can save nothing.** That's the ticket's cure. A 500 ms gap in coverage overflowed 19 packets at point 0. With 64 places there, the same 19 overflowed at point 1 as they were forwarded. With 64 at both, none did. README.md says only that "a larger `capacity` prevents it".
+3. **A few lost scans keep a vehicle on a far worse link.** It was at -85 dBm, beside one other point at -50 dBm. With no scans lost it moved in 0.6 s. With 20% lost the median of 21 runs was 20 s, and with 30% it was over 7 minutes.
+4. **A loud point that misses most polls is joined again and again.** One packet is enough to keep it from being avoided. With a -50 dBm point missing 70% of polls, beside a sound one at -70 dBm, a minute had 23 handovers and 372 overflows.
+5. **A wire that can send but not receive loses packets at every try.** The gateway switches to that point, so they don't wait at the last one. That cost 106 packets in 2 minutes, which `missed` counted and no point's counts did.
