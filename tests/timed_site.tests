@@ -1,0 +1,117 @@
+// A vehicle that scans and roams by itself, a gateway that sends a packet every 10 ms, and access
+// points on wires that keep order. The radio loses nothing that's in range.
+import roaming { Dbm, Limits, Outgoing, Point, Reason, Route, Session, Settings, Vehicle }
+
+pub type Health = works | ignores_polls | has_no_wire
+
+// An access point, which is heard at this level from `since` until `until`.
+pub data Mast {
+  level: Dbm,
+  health: Health = :works,
+  mended_at: Duration = 24h,  // From then on it works.
+  since: Duration = 0s,
+  until: Duration = 24h,
+}
+
+pub data Move { to: Point, at: Duration, reason: Reason }
+
+pub data Setup {
+  turn: Duration = 2ms,  // How long a poll or a scan takes.
+  hop: Duration = 2ms,   // How long a wired message takes.
+  settings: Settings = Settings {},
+  limits: Limits = Limits {},
+}
+
+pub data Site {
+  setup: Setup,
+  masts: List<Mast>,
+  vehicle: Vehicle,
+  route: Route<Int> = Route<Int>.new(),
+  sessions: List<Session<Int>>,
+  wire: Deque<(Duration, Outgoing<Int>)> = Deque(),  // Each message is kept with when it arrives.
+  elapsed: Duration = 0s,
+  moves: List<Move> = [],
+  delivered: Int = 0,
+}
+
+// The vehicle scans from point 0 on. It also lists `unheard` more points, which are out of range.
+pub fn Site.new(masts: [Mast], unheard: Size = 0, setup: Setup = Setup {}) -> Site {
+  points = List.filled_by(masts.size + unheard, i => u16(i))
+  sessions = points.map(point => Session<Int>.new(point, setup.limits))
+  Site { setup, masts: copy masts, vehicle: Vehicle.new(points, setup.settings), sessions }
+}
+
+pub fn Site.run_until(edit self, end: Duration) {
+  while @elapsed < end {
+    @carry()
+    if @elapsed.ms() % 10 == 0 { @send() }
+    if @elapsed.ms() % @setup.turn.ms() == 0 { @use_radio() }
+    @elapsed += 1ms
+  }
+}
+
+fn Site.send(edit self) {
+  envelope = @route.send(0) catch roaming.NotAttached {} { return }
+  @post(:to_point(envelope))
+}
+
+fn Site.post(edit self, take outgoing: Outgoing<Int>) {
+  @wire.push_back((@elapsed + @setup.hop, outgoing))
+}
+
+// Delivers the messages that are due.
+fn Site.carry(edit self) {
+  while @wire.first() is some((due, _)) and due <= @elapsed {
+    match @wire.remove(0).1 {
+      :to_gateway(request) => if @route.switch(request) is some(envelope) {
+        @post(:to_point(envelope))
+      }
+      :to_point(envelope) => if @health(envelope.to.point) is not :has_no_wire {
+        @sessions[envelope.to.point].receive(envelope)
+        @flush(envelope.to.point)
+      }
+    }
+  }
+}
+
+fn Site.health(self, point: Point) -> Health {
+  if @elapsed >= @masts[point].mended_at { :works } else { @masts[point].health }
+}
+
+fn Site.flush(edit self, point: Point) {
+  while @sessions[point].next_outgoing() is some(outgoing) {
+    if @health(point) is not :has_no_wire { @post(outgoing) }
+  }
+}
+
+fn Site.reading(self, point: Point) -> Dbm? {
+  mast = try @masts.get(point)
+  if mast.since <= @elapsed < mast.until { mast.level } else { none }
+}
+
+pub fn Site.now(self) -> MonotonicTime { MonotonicTime.distant_past() + @elapsed }
+
+fn Site.use_radio(edit self) {
+  now = @now()
+  if @vehicle.roam(now) is some(handover) {
+    @moves.push(Move { to: handover.to, at: @elapsed, reason: handover.reason })
+  }
+
+  if @vehicle.next_scan(now) is some(point) {
+    @vehicle.note_scan(point, @reading(point), now)
+    return
+  }
+
+  poll = @vehicle.poll() else return
+  point = poll.visit.point
+  is_heard = @reading(point) is not none and @health(point) is not :ignores_polls
+  answer = if is_heard { @sessions[point].answer(poll, now) } else { none }
+  @flush(point)
+  if answer is some(reply) {
+    if @vehicle.receive(reply, @masts[point].level, now) is not none { @delivered += 1 }
+  } else {
+    @vehicle.note_no_reply(now)
+  }
+}
+
+pub fn Site.visits(self) -> List<Point> { @moves.map(move => move.to) }
