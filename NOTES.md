@@ -1,6 +1,7 @@
 # Notes
 
 ## Open questions
+- **Should a vehicle try a weaker point before going back to one that has failed and is no longer avoided?** Rule 11 needs that if `avoid_for` is shorter than a round of the failing points, such as 0 s. The ticket keeps the rules for which point is preferred, so for now the strongest is taken again, and rule 11 holds only while the failing points stay avoided. The default of 30 s covers about 100 of them in range at once, at 2 ms a turn.
 - **What should happen when a session is changed to fewer places than it has packets waiting?** A change should apply at once and keep the waiting packets, but doing both would break rule 4. For now that change is refused, and nothing is altered. The cost is that a mast can't take back places that are in use, even those stranded by a lost release. The other way is to drop the newest packets and count them as overflows, which frees the memory at once but loses orders.
 
 ## Rules that must always hold
@@ -14,6 +15,7 @@
 8. A point that has had a wired message since its visit's first poll never keeps quiet for want of one.
 9. A vehicle never gets a packet that was meant for another of its starts.
 10. After any restarts, a vehicle on a working link with sound wires gets new packets again, with nothing reset by hand.
+11. A vehicle whose visits keep failing never passes over, round after round, a point that's in range and works.
 
 ## Other rules
 - A working link is one that answers polls, however weakly. It's lost only when its silence both spans `lost_after` and has `lost_polls` unanswered polls, and may then be left with no margin and no wait.
@@ -21,6 +23,7 @@
 - A moment is idle if the last reply said that nothing more was waiting, or the last poll went unanswered. So a vehicle whose link is always busy and never drops a poll doesn't scan.
 - There's a poll between any two scans, except before the vehicle has its first point. A new point is polled before anything is scanned.
 - Scans alternate between a sweep of all points and a shortlist: the strongest neighbor that isn't avoided, and the three that most often follow the current point.
+- When a visit is about to fail, and the last one failed too, one point goes ahead of both: of those that were in range when last scanned, the one that has gone longest without failing. It's scanned once the silence is within one poll of `lost_polls`, unless it has been heard in that silence, within half of `forget_after`. Every other visit leaves its silence's first scan to the sweep or the shortlist.
 - Each vehicle learns for itself, from handovers whose new point answered, and recent ones count for more. Learning only steers scans, and never lowers the margin.
 - A vehicle with no point yet joins the strongest that it has heard, without waiting to hear the rest.
 - After a lost link, the vehicle joins the strongest point heard since the silence began that isn't avoided. If they're all avoided, it joins the one whose latest failure came first. If none was heard, it goes on polling the old one.

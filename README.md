@@ -60,6 +60,8 @@ A handover takes three wired hops. The new point hears a poll, holds fresh packe
 
 A point whose wire is cut goes quiet, so the vehicle leaves it and then avoids it. That only works if no wired message has come since the visit's first poll. **A wire that's cut later in a visit looks like a gateway with nothing to send,** and the vehicle stays. So stop answering polls when you know that the wire is down. If the old point is dead and there's nothing to send, a good wire is first heard from two hops after `max_pause`, so leave room for that in `wire_timeout` too.
 
+While its visits keep failing, a vehicle tries each point that's in range in turn, so it soon finds one that works again. A point that has only just come into range has to be found by a scan first. Keep `avoid_for` above the time that a round of the failing points takes, or the strongest of them are preferred again.
+
 While the vehicle tries a point with no wire, its packets wait at the last point that had one. At 100 packets a second the default buffer covers one such visit, but two in a row overflow it. The loss is counted, and a larger `capacity` prevents it.
 
 To change a running session's capacity, up or down to as little as 1, call `session.set_capacity(64)`. `session.capacity()` says what it is now. The change applies at once, even during a pause, and sets aside or frees the memory. The session keeps its visit, packets, counts and timers, and there's nothing to send. It's for that session alone, and lasts until its next change, through later visits and restarts of the vehicle or the gateway. The old and the new memory are both held during the call.
@@ -134,7 +136,7 @@ The proofs are checked with `Int` payloads, and cover calls that return. The law
 
 - The parts together, through overlapping handovers. On wires that keep order and lose nothing, every pause ends by its marker, and only a counted overflow loses a packet. With room in the buffers, wires that repeat messages lose none. With timeouts, restarted points, lost, repeated and reordered messages, and late polls and replies, service comes back and the payloads arrive in the order that they were sent.
 - That a vehicle gets new packets again after any restarts of itself and the gateway, in the middle of handovers and beside all those faults, and that `missed` then counts only its own start's packets.
-- That a vehicle settles at a point that works, and gets its packets, beside others that ignore polls or have no wire.
+- That a vehicle settles at a point that works, and gets its packets, beside others that ignore polls or have no wire. If they all fail and then one is mended or comes into range, it's soon tried, with lists of up to 50 points and radio turns of up to `forget_after`.
 - That a change of capacity sets aside just the memory that a new session would. That the old memory is freed was measured by hand. Once a vehicle has restarted, a buffer can take up to twice what was set aside, which is a bug that [REVIEWS.md](REVIEWS.md) describes.
 - Which of `delivered` and `stale` a packet is counted in.
 - That a vehicle does scan, how often and for which points, and learning which point follows which.

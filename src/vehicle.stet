@@ -26,6 +26,9 @@ pub type Vehicle {
   // When this visit began, until it brings a new packet.
   on_trial_since: MonotonicTime? = none,
   silence: Silence? = none,
+  // If the last visit failed, the points that have been heard since visits began to fail, and that
+  // no scan has missed since. A track is forgotten too soon to wait for its turn.
+  in_range: Set<Point>? = none,
   // The number of the last packet that was handed to the caller, and which start of the gateway
   // sent it.
   pub readonly received: Size = 0,
@@ -170,7 +173,28 @@ pub fn Vehicle.next_scan(edit self, now: MonotonicTime) -> Point? {
   if not @may_scan(now) { return none }
   @is_idle = false
   @scanned_at = now
-  @scanner.next(@shortlist(now), @signals.serving?.point)
+  @due_for_scan(now) else @scanner.next(@shortlist(now), @signals.serving?.point)
+}
+
+// While visits keep failing, the point in range that has gone longest without failing is scanned
+// just before the link is lost, so that it may be chosen. The sweep alone could fall into step with
+// the visits, and reach that point outside every silence.
+fn Vehicle.due_for_scan(self, now: MonotonicTime) -> Point? {
+  in_range = try @in_range
+  run = try @silence
+  if not @is_failing() or run.polls + 1 < @signals.settings.lost_polls { return none }
+
+  // A silence may have just this one scan, and then the other points need their share of those.
+  if run.polls == 1 and @visit_number % 2 == 1 { return none }
+
+  others = in_range.keys().filter(point => point != @signals.serving?.point)
+  next = try others.min_by(point => @signals.failures.get(point)?.visit else 0)
+
+  // The reading has to be from this silence, and not about to be forgotten.
+  max_age = min(now - run.first, @signals.settings.forget_after / 2)
+  is_heard =
+    @signals.neighbors.any(track => track.point == next and now - track.heard_at <= max_age)
+  if is_heard { none } else { next }
 }
 
 // The points that are worth scanning more often than the sweep would.
@@ -204,6 +228,9 @@ pub fn Vehicle.note_scan(edit self, point: Point, reading: Dbm?, now: MonotonicT
   }
 
   if reading is some(dbm) { @signals.hear(point, dbm, now) } else { @signals.forget(point) }
+  if edit @in_range is some(in_range) {
+    if reading is none { in_range.swap_remove(point) } else { in_range.add(point) }
+  }
 }
 
 // Moves to another access point if it's time to. Later polls go to that one.
@@ -288,6 +315,11 @@ pub fn Vehicle.roam(edit self, now: MonotonicTime) -> ignorable Handover? {
   next = try if reason is :better_signal { @signals.challenger(now) } else { @fallback(now) }
   if from is some(left) and @has_failed() {
     @signals.note_failure(left, Failure { visit: @visit_number, left_at: now })
+    var in_range = @in_range.take() else Set.of(@signals.neighbors.map(track => track.point))
+    in_range.add(left)
+    @in_range = in_range
+  } else {
+    @in_range = none
   }
 
   @signals.serve_from(next)
@@ -299,9 +331,11 @@ pub fn Vehicle.roam(edit self, now: MonotonicTime) -> ignorable Handover? {
 }
 
 // Whether this visit has brought no new packet, and its link was lost soon after it began.
-fn Vehicle.has_failed(self) -> Bool {
-  not @has_working_link()
-    and @on_trial_since is some(joined)
+fn Vehicle.has_failed(self) -> Bool { not @has_working_link() and @is_failing() }
+
+// Whether this visit will have failed if its silence goes on.
+fn Vehicle.is_failing(self) -> Bool {
+  @on_trial_since is some(joined)
     and @silence is some(run)
     and run.first - joined < @signals.settings.trial
 }

@@ -383,6 +383,37 @@ test "an avoided point isn't the shortlist's strongest neighbor, but is still sw
   expect vehicle.scans(6, 120ms) == [4, 1, 4, 2, 4, 3]
 }
 
+// Each of `count` polls goes unanswered, and is followed by a scan that hears only these points.
+fn Vehicle.search(edit self, count: Size, audible: [Point], elapsed: Duration) -> List<Point> {
+  List.filled(count, 0).filter_map(_ => {
+    point = try @scans(1, elapsed).first()
+    @note_scan(point, if audible.has(point) { -60 } else { none }, at(elapsed))
+    point
+  })
+}
+
+// The vehicle has failed at points 11 and 12, which the sweep doesn't cover, and is at point 0.
+fn failed_off_the_list() -> Vehicle {
+  var vehicle = Vehicle.new(points)
+  vehicle.note_scan(11, -50, at(0s))
+  vehicle.roam(at(0s))
+  expect vehicle.escape(0s, [(12, -50)]) == 12 and vehicle.escape(60ms, [(0, -70)]) == 0
+  vehicle
+}
+
+test "while visits fail, the first in range to have failed is scanned before the link is lost" {
+  (audible, scanned): (List<Point>, List<Point>) =
+    each(([11, 12], [1, 2, 3, 11, 4, 5]), ([12], [1, 2, 3, 11, 12, 4]))
+  var vehicle = failed_off_the_list()
+  expect vehicle.search(6, audible, 900ms) == scanned
+}
+
+test "once a visit brings a packet, the points that failed before it get no extra scan" {
+  var vehicle = failed_off_the_list()
+  _ = vehicle.receive(reply(3, 0, 1), -70, at(120ms))
+  expect vehicle.search(6, [11, 12], 900ms) == [1, 2, 3, 4, 5, 1]
+}
+
 type Nearby = Point where it <= 2
 type Strength = Dbm where -76 <= it <= -62
 type Pause = Int where 0 <= it <= 30

@@ -47,7 +47,7 @@ test "whatever the list and the radio, a point that starts to work is soon tried
   setup = any_setup(edit rng)
 
   // A few of the listed points are in range, and none of them works.
-  var masts = List.filled(3 + rng.below(28), Mast { level: -90, until: 0s })
+  var masts = List.filled(3 + rng.below(48), Mast { level: -90, until: 0s })
   in_range = min(masts.size, 3 + rng.below(3))
   for edit mast in masts[..in_range] {
     health = pick(edit rng, [Health.has_no_wire, :ignores_polls])
