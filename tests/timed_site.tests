@@ -1,6 +1,6 @@
 // A vehicle that scans and roams by itself, a gateway that sends a packet every 10 ms, and access
 // points on wires that keep order. The radio loses nothing that's in range.
-import roaming { Dbm, Limits, Outgoing, Point, Reason, Route, Session, Settings, Vehicle }
+import roaming { Counts, Dbm, Limits, Outgoing, Point, Reason, Route, Session, Settings, Vehicle }
 
 pub type Health = works | ignores_polls | has_no_wire
 
@@ -115,3 +115,10 @@ fn Site.use_radio(edit self) {
 }
 
 pub fn Site.visits(self) -> List<Point> { @moves.map(move => move.to) }
+
+// One of the counts, over all the points.
+pub fn Site.total(self, count: fn(Counts) -> Int) -> Int {
+  @sessions.sum(session => count(session.counts()))
+}
+
+pub fn Site.timeouts(self) -> Int { @sessions.sum(session => session.timeouts) }
