@@ -1,9 +1,10 @@
 // README.md's advice on how long a pause sound wires need.
-import roaming { Limits }
+import random
+import roaming { Limits, Point, Settings }
 import ./timed_site { Mast, Setup, Site }
 
 // README.md asks for no longer pause, whatever the hop.
-fn advised_pause(_hop: Duration) -> Duration { Limits {}.max_pause }
+fn advised_pause(_hop: Duration, _handovers: [Duration] = [0s]) -> Duration { Limits {}.max_pause }
 
 // Point 0 goes out of range at 1 s, and the vehicle moves to point 1.
 fn one_handover(hop: Duration, limits: Limits) -> Site {
@@ -24,4 +25,64 @@ test "too short a pause times out, and the forwarded packets are counted as stal
   site = one_handover(20ms, Limits {})
   expect site.timeouts() == 1 and site.vehicle.missed == 11
   expect site.total(counts => counts.stale) == 11 and site.total(counts => counts.overflowed) == 0
+}
+
+// The vehicle moves to a point at `begins`, but the point hears no poll until `heard`.
+data Stay { point: Point, begins: Duration, heard: Duration }
+
+// Makes these visits after one to point 0, and no others. There's room for every packet.
+fn make_visits(masts: [Mast], hop: Duration, max_pause: Duration, stays: [Stay]) -> Site {
+  settings = Settings { dwell: 0s, smoothing: 0s, lost_after: 24h }
+  limits = Limits { capacity: 500, max_pause, wire_timeout: max_pause }
+  var site = Site.new(masts, setup: Setup { turn: 1ms, hop, settings, limits })
+  for stay in stays {
+    site.run_until(stay.begins)
+    site.vehicle.note_scan(site.moves[site.moves.size - 1].to, -90, site.now())
+    site.vehicle.note_scan(stay.point, -50, site.now())
+    site.masts[stay.point].health = :ignores_polls
+    site.masts[stay.point].mended_at = stay.heard
+  }
+
+  site.run_until(site.elapsed + max_pause + 500ms)
+  expect site.visits() == [Point(0)] + stays.map(stay => stay.point)
+  site
+}
+
+// Up to 8 visits among 3 points, from 1 s on. Each lasts `shortest` or more.
+fn any_stays(edit rng: random.Rng, shortest: Duration, spread: Duration) -> List<Stay> {
+  var stays = List<Stay>(), begins = 1s, point: Point = 0
+  for _ in 0..=rng.below(8) {
+    point = (point + 1 + u16(rng.below(2))) % 3
+    length = shortest + 1ms * rng.below(1 + if rng.chance(0.5) { 2 } else { spread.ms() })
+    stays.push(Stay {
+      point,
+      begins,
+      heard: begins + if rng.chance(0.3) { length - 1ms } else { 0s },
+    })
+
+    begins += length
+  }
+
+  stays
+}
+
+// Some of the points' wires are faster than the slowest.
+fn any_masts(edit rng: random.Rng, slowest: Duration) -> List<Mast> {
+  List.filled_by(3, _ => {
+    hop = if rng.chance(0.7) { slowest } else { 1ms * (1 + rng.below(slowest.ms())) }
+    Mast { level: -60, hop }
+  })
+}
+
+fn Site.expect_no_loss(self) {
+  expect @timeouts() == 0 and @vehicle.missed == 0 and @total(counts => counts.stale) == 0
+  expect @route.sent - @delivered <= 1 + @setup.hop / 10ms + 1  // The rest are on their way.
+}
+
+test "with the advised pause, no run of handovers on sound wires loses anything" (seed: u32) {
+  var rng = random.new(seed)
+  hop = 1ms * (1 + rng.below(100))
+  stays = any_stays(edit rng, 1ms, hop * 2)
+  max_pause = advised_pause(hop, stays.map(stay => stay.heard))
+  make_visits(any_masts(edit rng, hop), hop, max_pause, stays).expect_no_loss()
 }

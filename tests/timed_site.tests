@@ -11,6 +11,7 @@ pub data Mast {
   mended_at: Duration = 24h,  // From then on it works.
   since: Duration = 0s,
   until: Duration = 24h,
+  hop: Duration? = none,  // How long its own wired messages take, if they differ from the rest.
 }
 
 pub data Move { to: Point, at: Duration, reason: Reason }
@@ -55,8 +56,9 @@ fn Site.send(edit self) {
   @post(:to_point(envelope))
 }
 
-fn Site.post(edit self, take outgoing: Outgoing<Int>) {
-  @wire.push_back((@elapsed + @setup.hop, outgoing))
+fn Site.post(edit self, take outgoing: Outgoing<Int>, hop: Duration? = none) {
+  due = @elapsed + (hop else @setup.hop)
+  @wire.insert(@wire.count(((other, _)) => other <= due), (due, outgoing))
 }
 
 // Delivers the messages that are due.
@@ -80,7 +82,7 @@ fn Site.health(self, point: Point) -> Health {
 
 fn Site.flush(edit self, point: Point) {
   while @sessions[point].next_outgoing() is some(outgoing) {
-    if @health(point) is not :has_no_wire { @post(outgoing) }
+    if @health(point) is not :has_no_wire { @post(outgoing, @masts[point].hop) }
   }
 }
 
