@@ -54,7 +54,7 @@ A handover takes three wired hops. The new point hears a poll, holds fresh packe
 | `Settings.scan_interval` | 20 ms | The least time between scans, while polls are answered |
 | `Settings.forget_after` | 500 ms | How long an unheard neighbor is remembered. Keep it above the time that 8 scans really take, which is more than 8 scan intervals on a slow or busy radio. |
 | `Limits.capacity` | 32 packets | A session's buffer, which is set aside when it's made. `set_capacity` changes it later. |
-| `Limits.max_pause` | 50 ms | How long fresh packets may be held back |
+| `Limits.max_pause` | 50 ms | How long fresh packets may be held back. The default suits wired hops of up to 16 ms, and [slower ones need more](#how-long-a-pause). |
 | `Limits.wire_timeout` | 200 ms | How long a visit may go with no wired message before the point stops answering its polls. Set it above a handover's wired hops, and below `trial`. |
 | `Limits.check_in_interval` | 1 s | How often a polled point reminds the gateway where the vehicle is, once the visit's end marker has come. It has to be above 0. |
 
@@ -69,6 +69,18 @@ To change a running session's capacity, up or down to as little as 1, call `sess
 **A capacity below `session.waiting()` is refused:** the call fails with `TooManyWaiting`, and changes nothing. To get down to 8 places, take back what's free with `session.set_capacity(max(8, session.waiting()))`, and call it again once more packets have gone.
 
 Only packets to the vehicle are handled, and messages are trusted, so authenticate them below this layer.
+
+## How long a pause
+
+On wires that keep order and lose nothing, a handover loses no packet if the buffers have room and its end marker comes within `max_pause`. Go by your slowest wired hop.
+
+- **One handover needs more than 3 hops.** So do any number that are at least a hop apart. 70 ms is enough for hops of 20 ms, and 100 ms for hops of 30 ms.
+- **Quicker handovers need more,** since each marker waits for the one before. Any n in a row need more than n + 2 hops, less the time from the first to the last. A handover's time is when the new point first hears a poll, and a vehicle's restart counts as one. With hops of 20 ms, three that are 5 ms apart need more than 90 ms.
+- **With the default `Settings`, more than 4 hops is always enough,** for hops of up to 60 ms and a vehicle that doesn't restart. Its visits last at least 60 ms, but lost polls can bring two handovers together.
+
+Keep `wire_timeout` at least as long as the pause that you need.
+
+**A shorter pause still ends on time, and can cost the forwarded packets.** The new point counts a timeout and hands over the fresh ones. Those that are forwarded after that are dropped, and counted as `stale` and in `missed`. With hops of 20 ms, the default pause and 100 packets a second, a handover after a lost link drops about 11.
 
 ## Restarts
 
@@ -134,7 +146,7 @@ The proofs are checked with `Int` payloads, and cover calls that return. The law
 
 ## What's only tested
 
-- The parts together, through overlapping handovers. On wires that keep order and lose nothing, every pause ends by its marker, and only a counted overflow loses a packet. With room in the buffers, wires that repeat messages lose none. With timeouts, restarted points, lost, repeated and reordered messages, and late polls and replies, service comes back and the payloads arrive in the order that they were sent.
+- The parts together, through overlapping handovers. On wires that keep order and lose nothing, and with a `max_pause` that's [long enough for them](#how-long-a-pause), every pause ends by its marker, and only a counted overflow loses a packet. That advice is checked with hops of up to 100 ms, and up to 8 handovers in a row. With room in the buffers, wires that repeat messages lose none. With timeouts, restarted points, lost, repeated and reordered messages, and late polls and replies, service comes back and the payloads arrive in the order that they were sent.
 - That a vehicle gets new packets again after any restarts of itself and the gateway, in the middle of handovers and beside all those faults, and that `missed` then counts only its own start's packets.
 - That a vehicle settles at a point that works, and gets its packets, beside others that ignore polls or have no wire. If they all fail and then one is mended or comes into range, it's soon tried, with lists of up to 50 points and radio turns of up to `forget_after`.
 - That a change of capacity sets aside just the memory that a new session would. That the old memory is freed was measured by hand. Once a vehicle has restarted, a buffer can take up to twice what was set aside, which is a bug that [REVIEWS.md](REVIEWS.md) describes.

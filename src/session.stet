@@ -11,8 +11,10 @@ import ./messages {
 import ./settings { Wait }
 
 pub data Limits {
-  capacity: Capacity = 32,     // Queued, held and forwarded packets all share this many places.
-  max_pause: Duration = 50ms,  // How long fresh packets may be held back for the end marker.
+  capacity: Capacity = 32,  // Queued, held and forwarded packets all share this many places.
+  // How long fresh packets may be held back for the end marker. That takes three wired hops, or
+  // more after quick handovers, and forwarded packets that come later may be dropped.
+  max_pause: Duration = 50ms,
   // How long a visit may go with no wired message before the point stops answering its polls. Set
   // this above a handover's wired hops, and below the vehicle's `trial`.
   wire_timeout: Wait = 200ms,

@@ -3,8 +3,17 @@ import random
 import roaming { Limits, Point, Settings }
 import ./timed_site { Mast, Setup, Site }
 
-// README.md asks for no longer pause, whatever the hop.
-fn advised_pause(_hop: Duration, _handovers: [Duration] = [0s]) -> Duration { Limits {}.max_pause }
+// For each run of n handovers, it's more than n + 2 hops, less the time from the first to the last.
+fn advised_pause(hop: Duration, handovers: [Duration] = [0s]) -> Duration {
+  var needed = 0s
+  for last, time in handovers {
+    for first in 0..=last {
+      needed = max(needed, hop * (last - first + 1 + 2) - (time - handovers[first]))
+    }
+  }
+
+  needed + 1ms
+}
 
 // Point 0 goes out of range at 1 s, and the vehicle moves to point 1.
 fn one_handover(hop: Duration, limits: Limits) -> Site {
@@ -85,4 +94,29 @@ test "with the advised pause, no run of handovers on sound wires loses anything"
   stays = any_stays(edit rng, 1ms, hop * 2)
   max_pause = advised_pause(hop, stays.map(stay => stay.heard))
   make_visits(any_masts(edit rng, hop), hop, max_pause, stays).expect_no_loss()
+}
+
+test "handovers at any speed need all of the advised pause" {
+  (hop, count, gap) = (20ms, each(1..=5), each(1ms, 10ms, 20ms, 60ms))
+  stays = List.filled_by(count, i => {
+    Stay { point: u16((i + 1) % 3), begins: 1s + gap * i, heard: 1s + gap * i }
+  })
+
+  // A marker that comes at the very moment of a poll is in time here, which takes 1 ms more off.
+  max_pause = advised_pause(hop, stays.map(stay => stay.heard)) - 2ms
+  expect make_visits(List.filled(3, Mast { level: -60 }), hop, max_pause, stays).timeouts() > 0
+}
+
+test "if visits last 60 ms, as they do by default, over 4 hops of up to 60 ms is enough" (
+  seed: u32,
+) {
+  var rng = random.new(seed)
+  hop = 1ms * (1 + rng.below(60))
+  stays = any_stays(edit rng, Settings {}.lost_after, hop)
+  make_visits(any_masts(edit rng, hop), hop, hop * 4 + 1ms, stays).expect_no_loss()
+}
+
+test "the default pause covers a handover with hops of 16 ms, and not of 17 ms" {
+  one_handover(16ms, Limits {}).expect_no_loss()
+  expect one_handover(17ms, Limits {}).timeouts() == 1
 }
