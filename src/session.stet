@@ -363,6 +363,9 @@ pub fn Session.next_outgoing(edit self) -> Outgoing<T>? {
     identical(@buffer.packets.items(), before)
   }
 
+  // It's never forwarded to this very point, since on the wire it could be overtaken or lost.
+  claim if @waiting() < before.size { @release is some(release) and release.next.point != @point }
+
   // By the time that it sends an end marker, the point has stopped serving and has nothing left to
   // forward, unless the vehicle has come back since.
   claim if result is some(:to_point(envelope)) and envelope.message is :end_marker {

@@ -441,6 +441,32 @@ test "the same holds over long runs" (seed: u32, capacity: Tight?) {
   check_faulty_wires(capacity else 151, faults)
 }
 
+// Packets wait at point 0, and nothing that the other points send ever arrives.
+fn check_unseen_trips(waiting: Int, faults: [Fault]) {
+  var network = Network.new(8)
+  for _ in 0..waiting { network.send() }
+  network.empty_wires()
+  for fault in faults {
+    if fault is :restart(0) { continue }  // That loses its buffer.
+    network.suffer(fault)
+    network.wires.retain(message => message.from is none or message.from == 0)
+    expect network.sessions[0].counts().forwarded == 0
+  }
+
+  network.move_to(0)
+  network.settle()
+  expect network.delivered.first_items(waiting) == List.filled_by(waiting, i => i + 1)
+}
+
+test "if the gateway never learns that a vehicle was away, it gets all that waited for it" (
+  waiting: Tight,
+  seed: u32,
+) {
+  var rng = random.new(seed), faults = List<Fault>()
+  for _ in 0..60 { faults.append(with_mishaps(random_step(edit rng), edit rng)) }
+  check_unseen_trips(waiting, faults)
+}
+
 // The vehicle comes on again near a point, which it has yet to poll.
 fn Network.restart_vehicle(edit self, point: Point, skipped: u8 = 0) {
   @vehicle = Vehicle.new(points, eager, @vehicle.start + 1 + u32(skipped))
