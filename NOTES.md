@@ -16,6 +16,7 @@
 9. A vehicle never gets a packet that was meant for another of its starts.
 10. After any restarts, a vehicle on a working link with sound wires gets new packets again, with nothing reset by hand.
 11. A vehicle whose visits keep failing never passes over, round after round, a point that's in range and works.
+12. If the gateway never learns that a vehicle was away, the packets that waited at its point stay there for it.
 
 ## Other rules
 - A working link is one that answers polls, however weakly. It's lost only when its silence both spans `lost_after` and has `lost_polls` unanswered polls, and may then be left with no margin and no wait.
@@ -39,6 +40,7 @@
 - Forwarded packets that come too late to be in order are dropped, and counted as `stale`. After a lost release, the old point's packets stay in its buffer, and `missed` counts them once a later packet reaches the vehicle.
 - There's no lease. After a timeout or a restart, `is_serving()` may stay true at an old point until it's released, which may be never.
 - The defaults, and the cost of a very large buffer, are as README.md gives them. They stand although two cut wires in a row overflow the buffer, since that loss is counted.
+- A point that's released to a later visit of its own keeps its packets, and doesn't count them as forwarded. It still sends itself the end marker over the wire.
 - Each release gets its own end marker. A point that's left several times before its own marker comes keeps a few bytes for each, outside its buffer, until one does. After a lost marker, no pause ends until the vehicle stays at one point for `max_pause`.
 - Every visit of a vehicle's later start is later than every visit of an earlier one, so it joins any point by an ordinary handover. The gateway then numbers packets from 1 again, and counts one restart however far the number rose. Its first joining is no restart.
 - A packet is meant for the vehicle's start that the gateway knew of when sending it. No other start counts it in `missed`.

@@ -123,6 +123,7 @@ These rules take it that start numbers are raised, and that the times, readings 
 - `set_capacity` fails exactly when more packets are waiting than would fit. Otherwise it sets the capacity, which no other call changes. It alters nothing else: it keeps the waiting packets in order, sends nothing, and moves no timer. It keeps no room for packets that are still on their way, so shrinking in a pause can make the forwarded ones overflow.
 - A new point asks the gateway to switch. Until its end marker comes, it asks again at each poll that's `max_pause` or more after it last asked. `timeouts` counts exactly the pauses that such a poll ended.
 - When the gateway switches, it releases the last point that it knew of. If the release arrives, that point forwards all that it has, unless the vehicle has come back or restarted. It then sends an end marker, as soon as it has had its own. A release that's a repeat, or that a later one has overtaken, gets no marker.
+- A point forwards packets only if its latest release names another point, and no message has come for a later visit of its own. So trips that the gateway never learns of don't move a vehicle's packets from its point.
 - A pause ends at its end marker, or else at the first poll that comes `max_pause` or more after it began. From then on, a poll is offered the oldest packet in the buffer.
 - A point answers every poll that names it, unless it knows that the visit is over, or it has gone quiet.
 - It goes quiet exactly when a poll of the current visit finds that `wire_timeout` has passed since the visit's first poll, no wired message has come in that time, and the buffer is empty. A quiet point doesn't say that it serves, and still asks the gateway. Any wired message or a new visit ends the quiet.
@@ -147,6 +148,7 @@ The proofs are checked with `Int` payloads, and cover calls that return. The law
 ## What's only tested
 
 - The parts together, through overlapping handovers. On wires that keep order and lose nothing, and with a `max_pause` that's [long enough for them](#how-long-a-pause), every pause ends by its marker, and only a counted overflow loses a packet. That advice is checked with hops of up to 100 ms, and up to 8 handovers in a row. With room in the buffers, wires that repeat messages lose none. With timeouts, restarted points, lost, repeated and reordered messages, and late polls and replies, service comes back and the payloads arrive in the order that they were sent.
+- That a vehicle which comes back from trips that the gateway never heard of gets all that waited for it, whatever the wires lose.
 - That a vehicle gets new packets again after any restarts of itself and the gateway, in the middle of handovers and beside all those faults, and that `missed` then counts only its own start's packets.
 - That a vehicle settles at a point that works, and gets its packets, beside others that ignore polls or have no wire. If they all fail and then one is mended or comes into range, it's soon tried, with lists of up to 50 points and radio turns of up to `forget_after`.
 - That a change of capacity sets aside just the memory that a new session would. That the old memory is freed was measured by hand. Once a vehicle has restarted, a buffer can take up to twice what was set aside, which is a bug that [REVIEWS.md](REVIEWS.md) describes.

@@ -96,6 +96,7 @@ pub type Session<T: Owned + Copy> {
     @release is some(latest)
       and owed.ended <= latest.ended
       and owed.next.serial() <= latest.next.serial()
+      and (owed == latest or owed.next.serial() <= @routed)
   }
   claim if @request is some(request) {
     request.visit == Visit { number: @visit.number, point: @point, start: @visit.start }
@@ -363,14 +364,17 @@ pub fn Session.next_outgoing(edit self) -> Outgoing<T>? {
     identical(@buffer.packets.items(), before)
   }
 
-  // It's never forwarded to this very point, since on the wire it could be overtaken or lost.
-  claim if @waiting() < before.size { @release is some(release) and release.next.point != @point }
+  // It stays unless the last that the point has heard is that the vehicle went to another one. Sent
+  // to this very point, it could be overtaken or lost on the wire.
+  claim if @waiting() < before.size {
+    @release is some(release) and release.next.point != @point and release.next.serial() > @routed
+  }
 
   // By the time that it sends an end marker, the point has stopped serving and has nothing left to
   // forward, unless the vehicle has come back since.
   claim if result is some(:to_point(envelope)) and envelope.message is :end_marker {
     (not @is_serving() or @visit >= envelope.to.serial())
-      and (before.size == 0 or @routed >= envelope.to.serial())
+      and (before.size == 0 or @routed >= envelope.to.serial() or envelope.to.point == @point)
   }
 
   claim @is_holding == old @is_holding and @asked_at == old @asked_at
@@ -393,7 +397,7 @@ pub fn Session.next_outgoing(edit self) -> Outgoing<T>? {
   // A point that has been released doesn't fall silent while it has packets to forward, unless the
   // vehicle is back, or while it has a marker to send, unless that waits for the one before.
   claim if result is none and @release is some(release) {
-    (before.size == 0 or @routed >= release.next.serial())
+    (before.size == 0 or @routed >= release.next.serial() or release.next.point == @point)
       and if @owed.items().first() is some(oldest) { @marked < oldest.ended }
   }
 
@@ -401,10 +405,10 @@ pub fn Session.next_outgoing(edit self) -> Outgoing<T>? {
 
   to = try @release?.next
 
-  // Packets only move on to later visits, so they can't go round in a circle. This mustn't go by
-  // `visit`: if the vehicle was back so briefly that the gateway never knew, no release will come
-  // for that visit, and packets that were kept for it would be stranded.
-  if to.serial() > @routed and @buffer.forward() is some(packet) {
+  // Packets only move on to later visits at other points, so they can't go round in a circle. This
+  // mustn't go by `visit`: if the vehicle was back so briefly that the gateway never knew, no
+  // release will come for that visit, and packets that were kept for it would be stranded.
+  if to.point != @point and to.serial() > @routed and @buffer.forward() is some(packet) {
     return :to_point(Envelope { to, message: :packet(packet) })
   }
 
