@@ -1,5 +1,5 @@
-// A vehicle that scans and roams by itself, a gateway that sends a packet every 10 ms, and access
-// points on wires that keep order. The radio loses nothing that's in range.
+// A vehicle that scans and roams by itself, a gateway that sends a steady stream, and access points
+// on wires that keep order. The radio loses nothing that's in range.
 import roaming { Counts, Dbm, Limits, Outgoing, Point, Reason, Route, Session, Settings, Vehicle }
 
 pub type Health = works | ignores_polls | has_no_wire
@@ -19,6 +19,7 @@ pub data Move { to: Point, at: Duration, reason: Reason }
 pub data Setup {
   turn: Duration = 2ms,  // How long a poll or a scan takes.
   hop: Duration = 2ms,   // How long a wired message takes.
+  interval: Duration = 10ms,  // How often the gateway sends a packet.
   settings: Settings = Settings {},
   limits: Limits = Limits {},
 }
@@ -45,7 +46,7 @@ pub fn Site.new(masts: [Mast], unheard: Size = 0, setup: Setup = Setup {}) -> Si
 pub fn Site.run_until(edit self, end: Duration) {
   while @elapsed < end {
     @carry()
-    if @elapsed.ms() % 10 == 0 { @send() }
+    if @elapsed.ms() % @setup.interval.ms() == 0 { @send() }
     if @elapsed.ms() % @setup.turn.ms() == 0 { @use_radio() }
     @elapsed += 1ms
   }
