@@ -39,7 +39,7 @@
 - A poll that a quiet point doesn't answer still confirms packets, and can still end a pause. Packets that are being held back count as left to offer, so a point that has any doesn't go quiet.
 - Forwarded packets that come too late to be in order are dropped, and counted as `stale`. After a lost release, the old point's packets stay in its buffer, and `missed` counts them once a later packet reaches the vehicle.
 - There's no lease. After a timeout or a restart, `is_serving()` may stay true at an old point until it's released, which may be never.
-- The defaults, and the cost of a very large buffer, are as README.md gives them. They stand although two cut wires in a row overflow the buffer, since that loss is counted.
+- The defaults, and the cost of a very large buffer, are as README.md gives them. They stand although a cut wire after a lost link overflows the buffer, as do two in a row, and although hops of 17 ms or more outlast the pause, since those losses are counted.
 - A point that's released to a later visit of its own keeps its packets, and doesn't count them as forwarded. It still sends itself the end marker over the wire.
 - Each release gets its own end marker. A point that's left several times before its own marker comes keeps a few bytes for each, outside its buffer, until one does. After a lost marker, no pause ends until the vehicle stays at one point for `max_pause`.
 - Every visit of a vehicle's later start is later than every visit of an earlier one, so it joins any point by an ordinary handover. The gateway then numbers packets from 1 again, and counts one restart however far the number rose. Its first joining is no restart.

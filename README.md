@@ -53,7 +53,7 @@ A handover takes three wired hops. The new point hears a poll, holds fresh packe
 | `Settings.avoid_for` | 30 s | How long a point is avoided after a failed visit, unless the vehicle joins it again. With 0 s, nothing is avoided. |
 | `Settings.scan_interval` | 20 ms | The least time between scans, while polls are answered |
 | `Settings.forget_after` | 500 ms | How long an unheard neighbor is remembered. Keep it above the time that 8 scans really take, which is more than 8 scan intervals on a slow or busy radio. |
-| `Limits.capacity` | 32 packets | A session's buffer, which is set aside when it's made. `set_capacity` changes it later. |
+| `Limits.capacity` | 32 packets | A session's buffer, which is set aside when it's made. [A cut wire may need more](#how-many-places). `set_capacity` changes it later. |
 | `Limits.max_pause` | 50 ms | How long fresh packets may be held back. The default suits wired hops of up to 16 ms, and [slower ones need more](#how-long-a-pause). |
 | `Limits.wire_timeout` | 200 ms | How long a visit may go with no wired message before the point stops answering its polls. Set it above a handover's wired hops, and below `trial`. |
 | `Limits.check_in_interval` | 1 s | How often a polled point reminds the gateway where the vehicle is, once the visit's end marker has come. It has to be above 0. |
@@ -61,8 +61,6 @@ A handover takes three wired hops. The new point hears a poll, holds fresh packe
 A point whose wire is cut goes quiet, so the vehicle leaves it and then avoids it. That only works if no wired message has come since the visit's first poll. **A wire that's cut later in a visit looks like a gateway with nothing to send,** and the vehicle stays. So stop answering polls when you know that the wire is down. If the old point is dead and there's nothing to send, a good wire is first heard from two hops after `max_pause`, so leave room for that in `wire_timeout` too.
 
 While its visits keep failing, a vehicle tries each point that's in range in turn, so it soon finds one that works again. A point that has only just come into range has to be found by a scan first. Keep `avoid_for` above the time that a round of the failing points takes, or the strongest of them are preferred again.
-
-While the vehicle tries a point with no wire, its packets wait at the last point that had one. At 100 packets a second the default buffer covers one such visit, but two in a row overflow it. The loss is counted, and a larger `capacity` prevents it.
 
 To change a running session's capacity, up or down to as little as 1, call `session.set_capacity(64)`. `session.capacity()` says what it is now. The change applies at once, even during a pause, and sets aside or frees the memory. The session keeps its visit, packets, counts and timers, and there's nothing to send. It's for that session alone, and lasts until its next change, through later visits and restarts of the vehicle or the gateway. The old and the new memory are both held during the call.
 
@@ -81,6 +79,23 @@ On wires that keep order and lose nothing, a handover loses no packet if the buf
 Keep `wire_timeout` at least as long as the pause that you need.
 
 **A shorter pause still ends on time, and can cost the forwarded packets.** The new point counts a timeout and hands over the fresh ones. Those that are forwarded after that are dropped, and counted as `stale` and in `missed`. With hops of 20 ms, the default pause and 100 packets a second, a handover after a lost link drops about 11.
+
+## How many places
+
+While the vehicle tries a point with no wire, its packets wait at the last point that had one. They're then forwarded, all at once, to the next point that works. **Both of those points need the places,** so enlarging only the one that overflows just moves the loss. The point with no wire needs none. If you can't tell which wire will be cut, enlarge them all.
+
+One such visit needs a place for each packet that's sent in this time, rounded up:
+
+    wire_timeout + leaving + 3 wired hops + 12 radio turns
+
+`leaving` is how long it can take to give up a link and find another: `lost_after`, 2 turns for each of `lost_polls`, or 4 turns for each point that the vehicle lists, whichever is longest. **Count it twice if the visit follows a lost link,** as most handovers do. That takes it that the pause is long enough, that a point that works is in range, and that the radio loses nothing and was keeping up. Add places for any backlog or gap in coverage.
+
+With the defaults, 100 packets a second, and turns and hops of 2 ms:
+- **The default 32 places are enough if the vehicle left a working link,** and that point stays in range.
+- **They aren't enough after a lost link.** The rule gives 35 for a list of up to 7 points, and 103 for 50. With 3 points, 34 were just enough, and the default lost 2 packets.
+- Two such visits in a row overflow the default too.
+
+Whatever doesn't fit is counted as `overflowed`, and in `missed`.
 
 ## Restarts
 
@@ -152,6 +167,7 @@ The proofs are checked with `Int` payloads, and cover calls that return. The law
 - That a vehicle gets new packets again after any restarts of itself and the gateway, in the middle of handovers and beside all those faults, and that `missed` then counts only its own start's packets.
 - That a vehicle settles at a point that works, and gets its packets, beside others that ignore polls or have no wire. If they all fail and then one is mended or comes into range, it's soon tried, with lists of up to 50 points and radio turns of up to `forget_after`.
 - That a change of capacity sets aside just the memory that a new session would. That the old memory is freed was measured by hand. Once a vehicle has restarted, a buffer can take up to twice what was set aside, which is a bug that [REVIEWS.md](REVIEWS.md) describes.
+- The advice on how many places a visit to a point with no wire needs, with lists of up to 50 points, turns of up to 10 ms and hops of up to 30 ms.
 - Which of `delivered` and `stale` a packet is counted in.
 - That a vehicle does scan, how often and for which points, and learning which point follows which.
 - The default settings.

@@ -3,8 +3,18 @@ import random
 import roaming { Limits, Settings }
 import ./timed_site { Mast, Setup, Site }
 
-// README.md says that the default covers one such visit.
-fn advised_places(_setup: Setup, _listed: Int, _is_lost: Bool) -> Int { Limits {}.capacity }
+// There's a place for each packet that's sent while the vehicle is away.
+fn advised_places(setup: Setup, listed: Int, is_lost: Bool) -> Int {
+  turns = max(2 * setup.settings.lost_polls, 4 * listed)
+  leaving = max(setup.settings.lost_after, setup.turn * turns)
+  away = setup.limits.wire_timeout + leaving + setup.hop * 3 + setup.turn * 12
+  (away + if is_lost { leaving } else { 0s }).ms().ceil_div(setup.interval.ms())
+}
+
+test advised_places {
+  Setup {}, 7, true  => 35
+  Setup {}, 50, true => 103
+}
 
 // Point 0 goes out of range at 1 s. Point 1 has no wire, and point 2 works.
 fn after_lost_link(places: [Int; 3]) -> Site {
@@ -78,4 +88,9 @@ test "with the advised places, no visit to a point with no wire loses anything" 
   listed = 3 + rng.below(if rng.chance(0.5) { 3 } else { 48 })
   is_lost = rng.chance(0.5)
   visit_cut_wire(edit rng, setup, listed, is_lost, advised_places(setup, listed, is_lost))
+}
+
+test "the default places cover a visit that leaves a working link, whatever the list" (seed: u32) {
+  var rng = random.new(seed)
+  visit_cut_wire(edit rng, Setup {}, 3 + rng.below(48), false, Limits {}.capacity)
 }

@@ -17,8 +17,8 @@ pub data Mast {
 pub data Move { to: Point, at: Duration, reason: Reason }
 
 pub data Setup {
-  turn: Duration = 2ms,  // How long a poll or a scan takes.
-  hop: Duration = 2ms,   // How long a wired message takes.
+  turn: Duration = 2ms,       // How long a poll or a scan takes.
+  hop: Duration = 2ms,        // How long a wired message takes.
   interval: Duration = 10ms,  // How often the gateway sends a packet.
   settings: Settings = Settings {},
   limits: Limits = Limits {},
