@@ -17,6 +17,7 @@
 10. After any restarts, a vehicle on a working link with sound wires gets new packets again, with nothing reset by hand.
 11. A vehicle whose visits keep failing never passes over, round after round, a point that's in range and works.
 12. If the gateway never learns that a vehicle was away, the packets that waited at its point stay there for it.
+13. A buffer's places take no more memory than was set aside for them, whatever has restarted.
 
 ## Other rules
 - A working link is one that answers polls, however weakly. It's lost only when its silence both spans `lost_after` and has `lost_polls` unanswered polls, and may then be left with no margin and no wait.

@@ -166,7 +166,8 @@ The proofs are checked with `Int` payloads, and cover calls that return. The law
 - That a vehicle which comes back from trips that the gateway never heard of gets all that waited for it, whatever the wires lose.
 - That a vehicle gets new packets again after any restarts of itself and the gateway, in the middle of handovers and beside all those faults, and that `missed` then counts only its own start's packets.
 - That a vehicle settles at a point that works, and gets its packets, beside others that ignore polls or have no wire. If they all fail and then one is mended or comes into range, it's soon tried, with lists of up to 50 points and radio turns of up to `forget_after`.
-- That a change of capacity sets aside just the memory that a new session would. That the old memory is freed was measured by hand. Once a vehicle has restarted, a buffer can take up to twice what was set aside, which is a bug that [REVIEWS.md](REVIEWS.md) describes.
+- That a change of capacity sets aside just the memory that a new session would. That the old memory is freed was measured by hand.
+- That filling a buffer takes no more memory than was set aside, whatever has restarted, and that learning of a restart takes none. What a payload owns is extra, and so are a few bytes for each further release while a point still owes an end marker.
 - The advice on how many places a visit to a point with no wire needs, with lists of up to 50 points, turns of up to 10 ms and hops of up to 30 ms.
 - Which of `delivered` and `stale` a packet is counted in.
 - That a vehicle does scan, how often and for which points, and learning which point follows which.

@@ -156,7 +156,7 @@ pub fn Buffer.note_start(edit self, start: Start) {
   if start <= @vehicle_start { return }
   @vehicle_start = start
   @counts.abandoned += @packets.size
-  @packets.clear()
+  while @packets.size > 0 { @packets.pop_front() }  // After `clear`, a Deque grows afresh.
   @confirmed = no_serial
   @last_delivered = no_serial
 }

@@ -8,6 +8,7 @@ import ./messages {
   Envelope, Outgoing, Packet, Point, Poll, Reply, Request, Serial, Start, Visit, first_serial,
   no_serial,
 }
+import ./queue { Queue }
 import ./settings { Wait }
 
 pub data Limits {
@@ -47,7 +48,7 @@ pub type Session<T: Owned + Copy> {
   release: Release? = none,  // The latest one.
   // The releases whose end markers haven't been sent, oldest first. There's more than one only if
   // the vehicle has come and gone again while the first was waiting for the marker before it.
-  owed: Deque<Release> = Deque(),
+  owed: Queue<Release> = Queue<Release>.new(),
   // How many pauses were ended by `max_pause`, and not by an end marker.
   pub readonly timeouts: Size = 0,
 }
@@ -92,7 +93,7 @@ pub type Session<T: Owned + Copy> {
   claim if @release is some(release) {
     release.ended < release.next.serial() and release.next.start <= @buffer.vehicle_start
   }
-  claim every owed in @owed {
+  claim every owed in @owed.items() {
     @release is some(latest)
       and owed.ended <= latest.ended
       and owed.next.serial() <= latest.next.serial()
