@@ -2,7 +2,6 @@
 
 ## Open questions
 - **Should a vehicle try a weaker point before going back to one that has failed and is no longer avoided?** Rule 11 needs that if `avoid_for` is shorter than a round of the failing points, such as 0 s. The ticket keeps the rules for which point is preferred, so for now the strongest is taken again, and rule 11 holds only while the failing points stay avoided. The default of 30 s covers about 100 of them in range at once, at 2 ms a turn.
-- **What should happen when a session is changed to fewer places than it has packets waiting?** A change should apply at once and keep the waiting packets, but doing both would break rule 4. For now that change is refused, and nothing is altered. The cost is that a mast can't take back places that are in use, even those stranded by a lost release. The other way is to drop the newest packets and count them as overflows, which frees the memory at once but loses orders.
 
 ## Rules that must always hold
 1. A vehicle is served by at most one access point at a time. A point serves a vehicle when the vehicle takes its packets.
