@@ -92,7 +92,7 @@ One such visit needs a place for each packet that's sent in this time, rounded u
 
 With the defaults, 100 packets a second, and turns and hops of 2 ms:
 - **The default 32 places are enough if the vehicle left a working link,** and that point stays in range.
-- **They aren't enough after a lost link.** The rule gives 35 for a list of up to 7 points, and 103 for 50. With 3 points, 34 were just enough, and the default lost 2 packets.
+- **After a lost link, they can fall short.** The rule gives 35 for a list of up to 7 points, and 103 for 50. With 3 points, 34 were just enough, and the default lost 2 packets.
 - Two such visits in a row overflow the default too.
 
 Whatever doesn't fit is counted as `overflowed`, and in `missed`.
@@ -138,7 +138,7 @@ These rules take it that start numbers are raised, and that the times, readings 
 - `set_capacity` fails exactly when more packets are waiting than would fit. Otherwise it sets the capacity, which no other call changes. It alters nothing else: it keeps the waiting packets in order, sends nothing, and moves no timer. It keeps no room for packets that are still on their way, so shrinking in a pause can make the forwarded ones overflow.
 - A new point asks the gateway to switch. Until its end marker comes, it asks again at each poll that's `max_pause` or more after it last asked. `timeouts` counts exactly the pauses that such a poll ended.
 - When the gateway switches, it releases the last point that it knew of. If the release arrives, that point forwards all that it has, unless the vehicle has come back or restarted. It then sends an end marker, as soon as it has had its own. A release that's a repeat, or that a later one has overtaken, gets no marker.
-- A point forwards packets only if its latest release names another point, and no message has come for a later visit of its own. So trips that the gateway never learns of don't move a vehicle's packets from its point.
+- A point forwards packets only if its latest release names a visit at another point, and it has had no message about a visit of its own that's later than that one. So trips that the gateway never learns of don't move a vehicle's packets from its point.
 - A pause ends at its end marker, or else at the first poll that comes `max_pause` or more after it began. From then on, a poll is offered the oldest packet in the buffer.
 - A point answers every poll that names it, unless it knows that the visit is over, or it has gone quiet.
 - It goes quiet exactly when a poll of the current visit finds that `wire_timeout` has passed since the visit's first poll, no wired message has come in that time, and the buffer is empty. A quiet point doesn't say that it serves, and still asks the gateway. Any wired message or a new visit ends the quiet.
