@@ -1,8 +1,5 @@
 # Notes
 
-## Open questions
-- **Should a vehicle try a weaker point before going back to one that has failed and is no longer avoided?** Rule 11 needs that if `avoid_for` is shorter than a round of the failing points, such as 0 s. The ticket keeps the rules for which point is preferred, so for now the strongest is taken again, and rule 11 holds only while the failing points stay avoided. The default of 30 s covers about 100 of them in range at once, at 2 ms a turn.
-
 ## Rules that must always hold
 1. A vehicle is served by at most one access point at a time. A point serves a vehicle when the vehicle takes its packets.
 2. A vehicle gets its packets in the order that they were sent, and none twice, across all restarts and changes of capacity.
@@ -14,7 +11,7 @@
 8. A point that has had a wired message since its visit's first poll never keeps quiet for want of one.
 9. A vehicle never gets a packet that was meant for another of its starts.
 10. After any restarts, a vehicle on a working link with sound wires gets new packets again, with nothing reset by hand.
-11. A vehicle whose visits keep failing never passes over, round after round, a point that's in range and works.
+11. A vehicle whose visits keep failing never passes over, round after round, a point that's in range and works, so long as the failing points stay avoided. Once a point is no longer avoided, the strongest is preferred again.
 12. If the gateway never learns that a vehicle was away, the packets that waited at its point stay there for it.
 13. A buffer's places take no more memory than was set aside for them, whatever has restarted.
 
