@@ -1,29 +1,30 @@
 // A vehicle or the gateway restarts alone.
 import roaming { Counts, Envelope, Packet, Point, Poll, Request, Route, Start, Vehicle, Visit }
-import ./site { Site, at }
+import /src/helpers { at }
+import ./helpers/scripted_site { ScriptedSite }
 
 // The gateway has sent A to D. The vehicle has taken A and B at point 0, and has yet to confirm B.
-fn partly_served() -> Site {
-  var site = Site.new()
+fn partly_served() -> ScriptedSite {
+  var site = ScriptedSite.new()
   site.send(["A", "B", "C", "D"])
-  expect site.poll(2)?.payload == "A" and site.poll(4)?.payload == "B"
+  expect site.poll(2ms)?.payload == "A" and site.poll(4ms)?.payload == "B"
   site
 }
 
 // The vehicle comes on again at 100 ms and joins a point. It's sent E to H, and takes just those.
-fn after_restart(start: Start, point: Point) -> Site {
+fn after_restart(start: Start, point: Point) -> ScriptedSite {
   var site = partly_served()
   site.vehicle = Vehicle.new([0, 1], start: start)
-  site.join(point, 100)
+  site.join(point, 100ms)
   expect site.route.restarts == 1
 
   payloads: List<Text> = ["E", "F", "G", "H"]
   site.send(payloads)
   for i, payload in payloads {
-    expect site.poll(102 + 2 * i) == Packet { sequence: i + 1, payload }
+    expect site.poll(102ms + 2ms * i) == Packet { sequence: i + 1, payload }
   }
 
-  expect site.poll(110) is none and site.vehicle.missed == 0
+  expect site.poll(110ms) is none and site.vehicle.missed == 0
   expect site.sessions[point].timeouts == 0
   site
 }
@@ -44,7 +45,7 @@ test "an earlier start's late poll and request are ignored, and its late packet 
   var site = after_restart(2, point: 0)
   visit = Visit { number: 9, point: 0, start: 1 }
   before = site.sessions[0]
-  expect site.sessions[0].answer(Poll { visit, received: 50 }, at(112)) is none
+  expect site.sessions[0].answer(Poll { visit, received: 50 }, at(112ms)) is none
   expect site.sessions[0] == before
 
   expect site.route.switch(Request { visit, is_retry: each(false, true) }) is none
@@ -53,21 +54,21 @@ test "an earlier start's late poll and request are ignored, and its late packet 
   packet = Packet<Text> { sequence: 5, payload: "late" }
   site.deliver(Envelope { to: Visit { ..visit, number: 1 }, message: :packet(packet) })
   expect site.sessions[0].counts() == Counts { arrived: 9, delivered: 5, abandoned: 4 }
-  expect site.poll(114) is none
+  expect site.poll(114ms) is none
 }
 
 test "a new gateway learns from a check-in where the vehicle is" {
   var site = partly_served()
   site.route = Route<Text>.new(start: 2)
-  expect site.poll(999)?.payload == "C" and site.requests == 1
+  expect site.poll(999ms)?.payload == "C" and site.requests == 1
   expect site.route.send("too soon") fails roaming.NotAttached {}
-  expect site.poll(1000)?.payload == "D" and site.requests == 2
+  expect site.poll(1000ms)?.payload == "D" and site.requests == 2
 
   site.send(["E", "F"])
-  expect site.poll(1002) == Packet { sequence: 1, payload: "E", gateway_start: 2 }
-  expect site.poll(1004) == Packet { sequence: 2, payload: "F", gateway_start: 2 }
-  expect site.poll(1999) is none and site.requests == 2
-  expect site.poll(2000) is none and site.requests == 3
+  expect site.poll(1002ms) == Packet { sequence: 1, payload: "E", gateway_start: 2 }
+  expect site.poll(1004ms) == Packet { sequence: 2, payload: "F", gateway_start: 2 }
+  expect site.poll(1999ms) is none and site.requests == 2
+  expect site.poll(2000ms) is none and site.requests == 3
   expect site.vehicle.missed == 0 and site.route.restarts == 0 and site.sessions[0].timeouts == 0
   expect site.sessions[0].counts() == Counts { arrived: 6, delivered: 6 }
 }
@@ -76,12 +77,14 @@ test "an old gateway's late packet is stale, and the new one's lost packet is mi
   var site = partly_served()
   delayed = site.route.send("X")
   site.route = Route<Text>.new(start: 2)
-  expect site.poll(6)?.payload == "C" and site.poll(8)?.payload == "D" and site.poll(1000) is none
+  expect site.poll(6ms)?.payload == "C"
+    and site.poll(8ms)?.payload == "D"
+    and site.poll(1000ms) is none
 
   _ = site.route.send("E")
   site.send(["F"])
-  expect site.poll(1002)?.payload == "F" and site.poll(1004) is none
+  expect site.poll(1002ms)?.payload == "F" and site.poll(1004ms) is none
   site.deliver(delayed)
-  expect site.poll(1006) is none and site.vehicle.missed == 1
+  expect site.poll(1006ms) is none and site.vehicle.missed == 1
   expect site.sessions[0].counts() == Counts { arrived: 6, delivered: 5, stale: 1 }
 }

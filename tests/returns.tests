@@ -1,29 +1,30 @@
 // A vehicle comes back to its point from one with no wire, so the gateway never knew that it left.
 import roaming { Counts, Point }
-import ./site { Site, at }
+import /src/helpers { at }
+import ./helpers/scripted_site { ScriptedSite }
 
 // The vehicle's link is lost in the 60 ms before this, and it first polls the new point now.
-fn Site.move_to(edit self, point: Point, ms: Int, loses_request: Bool = false) {
-  for before in reverse 0..5 { @vehicle.note_no_reply(at(ms - 15 * before)) }
+fn ScriptedSite.move_to(edit self, point: Point, time: Duration, loses_request: Bool = false) {
+  for before in reverse 0..5 { @vehicle.note_no_reply(at(time - 15ms * before)) }
   @loses_requests = loses_request
-  @join(point, ms)
+  @join(point, time)
   @loses_requests = false
 }
 
 // What the vehicle takes when it polls every 2 ms, for 40 ms.
-fn Site.take_from(edit self, ms: Int) -> List<Text> {
-  List.filled_by(20, i => ms + 2 * i).filter_map(time => @poll(time)?.payload)
+fn ScriptedSite.take_from(edit self, first: Duration) -> List<Text> {
+  List.filled_by(20, i => first + 2ms * i).filter_map(time => @poll(time)?.payload)
 }
 
 // A, B and C wait at point 0. The vehicle tries point 1, and is back at 300 ms. It takes A at
 // 350 ms, and then D is sent.
-fn back_again(loses_request: Bool) -> Site {
-  var site = Site.new()
-  site.relay_ms = 5
+fn back_again(loses_request: Bool) -> ScriptedSite {
+  var site = ScriptedSite.new()
+  site.relay = 5ms
   site.send(["A", "B", "C"])
-  site.move_to(1, 100, loses_request: true)
-  site.move_to(0, 300, loses_request)
-  expect site.poll(350)?.payload == "A"
+  site.move_to(1, 100ms, loses_request: true)
+  site.move_to(0, 300ms, loses_request)
+  expect site.poll(350ms)?.payload == "A"
   site.send(["D"])
   site
 }
@@ -31,14 +32,14 @@ fn back_again(loses_request: Bool) -> Site {
 test "the packets that waited are all delivered, even if the first request is lost" {
   (loses_request, timeouts) = each((true, 1), (false, 0))
   var site = back_again(loses_request)
-  expect site.take_from(352) == ["B", "C", "D"] and site.vehicle.missed == 0
+  expect site.take_from(352ms) == ["B", "C", "D"] and site.vehicle.missed == 0
   expect site.sessions[0].counts() == Counts { arrived: 4, delivered: 4 }
   expect site.sessions[0].timeouts == timeouts
 }
 
 test "the packets that waited are forwarded when the vehicle moves on to a point that works" {
   var site = back_again(loses_request: true)
-  site.move_to(2, 360)
-  expect site.take_from(362) == ["B", "C", "D"] and site.vehicle.missed == 0
+  site.move_to(2, 360ms)
+  expect site.take_from(362ms) == ["B", "C", "D"] and site.vehicle.missed == 0
   expect site.sessions[0].waiting() == 0 and site.sessions[2].timeouts == 0
 }
