@@ -1,7 +1,7 @@
 // README.md's advice on how many places a visit to a point with no wire needs, and where.
 import random
 import roaming { Limits, Settings }
-import ./timed_site { Mast, Setup, Site }
+import ./helpers/timed_site { Mast, Setup, TimedSite }
 
 // There's a place for each packet that's sent while the vehicle is away.
 fn advised_places(setup: Setup, listed: Int, is_lost: Bool) -> Int {
@@ -17,8 +17,8 @@ test advised_places {
 }
 
 // Point 0 goes out of range at 1 s. Point 1 has no wire, and point 2 works.
-fn after_lost_link(places: [Int; 3]) -> Site {
-  var site = Site.new([
+fn after_lost_link(places: [Int; 3]) -> TimedSite {
+  var site = TimedSite.new([
     Mast { level: -60, until: 1s },
     Mast { level: -65, health: :has_no_wire },
     Mast { level: -70 },
@@ -71,7 +71,7 @@ fn visit_cut_wire(edit rng: random.Rng, setup: Setup, listed: Int, is_lost: Bool
   masts[2] = Mast { level: -70, since }
   rng.shuffle(edit masts)
 
-  var site = Site.new(masts, setup: setup)
+  var site = TimedSite.new(masts, setup: setup)
   for point, mast in masts {
     site.sessions[point].set_capacity(if mast.health is :works { places } else { 1 })
   }

@@ -1,9 +1,9 @@
 // A vehicle that stands still among access points, some of which can't serve it.
 import roaming { Dbm }
-import ./timed_site { Health, Mast, Site }
+import ./helpers/timed_site { Health, Mast, TimedSite }
 
 test "two loud points that ignore polls are each tried once in 30 s" {
-  var site = Site.new([
+  var site = TimedSite.new([
     Mast { level: -70 },
     Mast { level: -50, health: :ignores_polls },
     Mast { level: -52, health: :ignores_polls },
@@ -22,13 +22,13 @@ test "a loud point that ignores polls doesn't hide a better one among 50" {
     Mast { level: -60, since: 5s },
   ]
 
-  var site = Site.new(masts, unheard: 47)
+  var site = TimedSite.new(masts, unheard: 47)
   site.run_until(9s)
   expect site.visits() == [0, 1, 0, 2] and site.moves[3].reason is :better_signal
 }
 
 test "a loud point whose wire is cut is tried once in 30 s" {
-  var site = Site.new([Mast { level: -70 }, Mast { level: -50, health: :has_no_wire }])
+  var site = TimedSite.new([Mast { level: -70 }, Mast { level: -50, health: :has_no_wire }])
   site.run_until(1m)
   expect site.delivered == 5999 and site.vehicle.missed == 0
   expect site.visits() == [0, 1, 0, 1, 0] and site.moves[3].at == site.moves[2].at + 30s
@@ -36,7 +36,7 @@ test "a loud point whose wire is cut is tried once in 30 s" {
 
 test "two cut wires in a row overflow the buffer, and each packet that's missed was counted" {
   unwired = Mast { level: -50, health: :has_no_wire }
-  var site = Site.new([Mast { level: -70 }, unwired, unwired])
+  var site = TimedSite.new([Mast { level: -70 }, unwired, unwired])
   site.run_until(5s)
   expect site.visits() == [0, 1, 2, 0] and site.delivered + site.vehicle.missed == 499
   expect site.vehicle.missed == 22 and site.sessions[0].counts().overflowed == 22
@@ -50,7 +50,7 @@ test "beside a point that works, no others keep a vehicle from its packets" (
   others: Others,
 ) {
   masts = [Mast { level }] + others.map(((strength, health)) => Mast { level: strength, health })
-  var site = Site.new(masts)
+  var site = TimedSite.new(masts)
   for seconds in [2, 4, 6] {
     before = site.delivered
     site.run_until(1s * seconds)

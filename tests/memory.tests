@@ -38,8 +38,8 @@ test "learning of a restart takes no memory, whichever message tells of it" {
   expect taken == 0 and session.counts().abandoned == 6
 }
 
-// A session at point 0, and where the vehicle and the gateway have got to.
-data Mast {
+// Stands in for the vehicle and the gateway of a session at point 0, and takes no memory itself.
+data Caller {
   session: Session<Int>,
   visit: Visit = Visit { number: 1, point: 0 },
   gateway_start: Start = 1,
@@ -48,7 +48,7 @@ data Mast {
 
 type Call = send | send_early | confirm | leave | restart_vehicle | restart_gateway
 
-fn Mast.make(edit self, call: Call) {
+fn Caller.make(edit self, call: Call) {
   match call {
     :send | :send_early => {
       @sent += 2
@@ -77,20 +77,20 @@ fn Mast.make(edit self, call: Call) {
   while @session.next_outgoing() is not none {}
 }
 
-fn Mast.poll(edit self, received: Size) {
+fn Caller.poll(edit self, received: Size) {
   poll = Poll { visit: @visit, received, gateway_start: @gateway_start }
   _ = @session.answer(poll, MonotonicTime.distant_past())
 }
 
 test "whatever restarts, only a change of capacity takes memory" (seed: u32) {
   var rng = random.new(seed)
-  var mast = Mast { session: Session<Int>.new(0, Limits { capacity: 1 + rng.below(40) }) }
+  var caller = Caller { session: Session<Int>.new(0, Limits { capacity: 1 + rng.below(40) }) }
   for _ in 0..300 {
     if rng.chance(0.01) {
-      mast.session.set_capacity(mast.session.waiting() + 1 + rng.below(40))
+      caller.session.set_capacity(caller.session.waiting() + 1 + rng.below(40))
     }
 
     call = if rng.chance(0.8) { Call.send } else { Call.all[rng.below(Call.all.size)] }
-    expect sim.bytes_allocated(() => mast.make(call)) == 0
+    expect sim.bytes_allocated(() => caller.make(call)) == 0
   }
 }

@@ -1,7 +1,7 @@
 // A vehicle whose visits keep failing finds the point that works.
 import random
 import roaming { Dbm, Point, Settings }
-import ./timed_site { Health, Mast, Setup, Site }
+import ./helpers/timed_site { Health, Mast, Setup, TimedSite }
 
 test "beside two points with no wire, a third that's mended at 3 s is serving by 5 s" {
   health = each(Health.has_no_wire, :ignores_polls)
@@ -13,7 +13,7 @@ test "beside two points with no wire, a third that's mended at 3 s is serving by
     Mast { level: -60, until: 1s },
   ]
 
-  var site = Site.new(masts, each(4..=50) - masts.size, Setup { turn })
+  var site = TimedSite.new(masts, each(4..=50) - masts.size, Setup { turn })
   site.run_until(4900ms)
   before = site.delivered
   site.run_until(5s)
@@ -21,7 +21,7 @@ test "beside two points with no wire, a third that's mended at 3 s is serving by
 }
 
 // Runs until the vehicle gets a packet, or has made this many more handovers.
-fn Site.run_for_handovers(edit self, count: Int) {
+fn TimedSite.run_for_handovers(edit self, count: Int) {
   (moves, delivered) = (@moves.size, @delivered)
   while @moves.size < moves + count and @delivered == delivered {
     expect @elapsed < 1h
@@ -58,7 +58,7 @@ test "whatever the list and the radio, a point that starts to work is soon tried
   mended = masts.find_where(mast => mast.until > 0s) else panic("some are in range")
 
   // One of them may be out of range for a while, or from the start. Then it comes back, and works.
-  var site = Site.new(masts, setup: setup)
+  var site = TimedSite.new(masts, setup: setup)
   site.run_for_handovers(rng.below(12))
   was_tried = site.visits().has(Point(mended))
   is_hidden = rng.chance(0.5)

@@ -1,7 +1,7 @@
 // README.md's advice on how long a pause sound wires need.
 import random
 import roaming { Limits, Point, Settings }
-import ./timed_site { Mast, Setup, Site }
+import ./helpers/timed_site { Mast, Setup, TimedSite }
 
 // For each run of n handovers, it's more than n + 2 hops, less the time from the first to the last.
 fn advised_pause(hop: Duration, handovers: [Duration] = [0s]) -> Duration {
@@ -16,9 +16,9 @@ fn advised_pause(hop: Duration, handovers: [Duration] = [0s]) -> Duration {
 }
 
 // Point 0 goes out of range at 1 s, and the vehicle moves to point 1.
-fn one_handover(hop: Duration, limits: Limits) -> Site {
+fn one_handover(hop: Duration, limits: Limits) -> TimedSite {
   masts = [Mast { level: -60, until: 1s }, Mast { level: -70 }]
-  var site = Site.new(masts, setup: Setup { hop, limits })
+  var site = TimedSite.new(masts, setup: Setup { hop, limits })
   site.run_until(3s)
   expect site.visits() == [0, 1]
   site
@@ -40,10 +40,10 @@ test "too short a pause times out, and the forwarded packets are counted as stal
 data Stay { point: Point, begins: Duration, heard: Duration }
 
 // Makes these visits after one to point 0, and no others. There's room for every packet.
-fn make_visits(masts: [Mast], hop: Duration, max_pause: Duration, stays: [Stay]) -> Site {
+fn make_visits(masts: [Mast], hop: Duration, max_pause: Duration, stays: [Stay]) -> TimedSite {
   settings = Settings { dwell: 0s, smoothing: 0s, lost_after: 24h }
   limits = Limits { capacity: 500, max_pause, wire_timeout: max_pause }
-  var site = Site.new(masts, setup: Setup { turn: 1ms, hop, settings, limits })
+  var site = TimedSite.new(masts, setup: Setup { turn: 1ms, hop, settings, limits })
   for stay in stays {
     site.run_until(stay.begins)
     site.vehicle.note_scan(site.moves[site.moves.size - 1].to, -90, site.now())
@@ -83,7 +83,7 @@ fn any_masts(edit rng: random.Rng, slowest: Duration) -> List<Mast> {
   })
 }
 
-fn Site.expect_no_loss(self) {
+fn TimedSite.expect_no_loss(self) {
   expect @timeouts() == 0 and @vehicle.missed == 0 and @total(counts => counts.stale) == 0
   expect @route.sent - @delivered <= @setup.hop / @setup.interval + 2  // The rest are on their way.
 }

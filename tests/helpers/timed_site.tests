@@ -1,6 +1,7 @@
 // A vehicle that scans and roams by itself, a gateway that sends a steady stream, and access points
 // on wires that keep order. The radio loses nothing that's in range.
 import roaming { Counts, Dbm, Limits, Outgoing, Point, Reason, Route, Session, Settings, Vehicle }
+import /src/helpers { at }
 
 pub type Health = works | ignores_polls | has_no_wire
 
@@ -24,7 +25,7 @@ pub data Setup {
   limits: Limits = Limits {},
 }
 
-pub data Site {
+pub data TimedSite {
   setup: Setup,
   masts: List<Mast>,
   vehicle: Vehicle,
@@ -37,13 +38,13 @@ pub data Site {
 }
 
 // The vehicle scans from point 0 on. It also lists `unheard` more points, which are out of range.
-pub fn Site.new(masts: [Mast], unheard: Size = 0, setup: Setup = Setup {}) -> Site {
+pub fn TimedSite.new(masts: [Mast], unheard: Size = 0, setup: Setup = Setup {}) -> TimedSite {
   points = List.filled_by(masts.size + unheard, i => u16(i))
   sessions = points.map(point => Session<Int>.new(point, setup.limits))
-  Site { setup, masts: copy masts, vehicle: Vehicle.new(points, setup.settings), sessions }
+  TimedSite { setup, masts: copy masts, vehicle: Vehicle.new(points, setup.settings), sessions }
 }
 
-pub fn Site.run_until(edit self, end: Duration) {
+pub fn TimedSite.run_until(edit self, end: Duration) {
   while @elapsed < end {
     @carry()
     if @elapsed.ms() % @setup.interval.ms() == 0 { @send() }
@@ -52,18 +53,18 @@ pub fn Site.run_until(edit self, end: Duration) {
   }
 }
 
-fn Site.send(edit self) {
+fn TimedSite.send(edit self) {
   envelope = @route.send(0) catch roaming.NotAttached {} { return }
   @post(:to_point(envelope))
 }
 
-fn Site.post(edit self, take outgoing: Outgoing<Int>, hop: Duration? = none) {
+fn TimedSite.post(edit self, take outgoing: Outgoing<Int>, hop: Duration? = none) {
   due = @elapsed + (hop else @setup.hop)
   @wire.insert(@wire.count(((other, _)) => other <= due), (due, outgoing))
 }
 
 // Delivers the messages that are due.
-fn Site.carry(edit self) {
+fn TimedSite.carry(edit self) {
   while @wire.first() is some((due, _)) and due <= @elapsed {
     match @wire.remove(0).1 {
       :to_gateway(request) => if @route.switch(request) is some(envelope) {
@@ -77,24 +78,24 @@ fn Site.carry(edit self) {
   }
 }
 
-fn Site.health(self, point: Point) -> Health {
+fn TimedSite.health(self, point: Point) -> Health {
   if @elapsed >= @masts[point].mended_at { :works } else { @masts[point].health }
 }
 
-fn Site.flush(edit self, point: Point) {
+fn TimedSite.flush(edit self, point: Point) {
   while @sessions[point].next_outgoing() is some(outgoing) {
     if @health(point) is not :has_no_wire { @post(outgoing, @masts[point].hop) }
   }
 }
 
-fn Site.reading(self, point: Point) -> Dbm? {
+fn TimedSite.reading(self, point: Point) -> Dbm? {
   mast = try @masts.get(point)
   if mast.since <= @elapsed < mast.until { mast.level } else { none }
 }
 
-pub fn Site.now(self) -> MonotonicTime { MonotonicTime.distant_past() + @elapsed }
+pub fn TimedSite.now(self) -> MonotonicTime { at(@elapsed) }
 
-fn Site.use_radio(edit self) {
+fn TimedSite.use_radio(edit self) {
   now = @now()
   if @vehicle.roam(now) is some(handover) {
     @moves.push(Move { to: handover.to, at: @elapsed, reason: handover.reason })
@@ -117,11 +118,11 @@ fn Site.use_radio(edit self) {
   }
 }
 
-pub fn Site.visits(self) -> List<Point> { @moves.map(move => move.to) }
+pub fn TimedSite.visits(self) -> List<Point> { @moves.map(move => move.to) }
 
 // One of the counts, over all the points.
-pub fn Site.total(self, count: fn(Counts) -> Int) -> Int {
+pub fn TimedSite.total(self, count: fn(Counts) -> Int) -> Int {
   @sessions.sum(session => count(session.counts()))
 }
 
-pub fn Site.timeouts(self) -> Int { @sessions.sum(session => session.timeouts) }
+pub fn TimedSite.timeouts(self) -> Int { @sessions.sum(session => session.timeouts) }
