@@ -10,7 +10,7 @@ test "two loud points that ignore polls are each tried once in 30 s" {
   ])
 
   site.run_until(1m)
-  expect site.delivered == 5999 and site.vehicle.missed == 0
+  expect site.delivered() == 5999 and site.vehicle.missed == 0
   expect site.visits() == [0, 1, 2, 0, 1, 2, 0]
   expect site.moves[4].at == site.moves[2].at + 30s
 }
@@ -30,7 +30,7 @@ test "a loud point that ignores polls doesn't hide a better one among 50" {
 test "a loud point whose wire is cut is tried once in 30 s" {
   var site = TimedSite.new([Mast { level: -70 }, Mast { level: -50, health: :has_no_wire }])
   site.run_until(1m)
-  expect site.delivered == 5999 and site.vehicle.missed == 0
+  expect site.delivered() == 5999 and site.vehicle.missed == 0
   expect site.visits() == [0, 1, 0, 1, 0] and site.moves[3].at == site.moves[2].at + 30s
 }
 
@@ -38,7 +38,7 @@ test "two cut wires in a row overflow the buffer, and each packet that's missed 
   unwired = Mast { level: -50, health: :has_no_wire }
   var site = TimedSite.new([Mast { level: -70 }, unwired, unwired])
   site.run_until(5s)
-  expect site.visits() == [0, 1, 2, 0] and site.delivered + site.vehicle.missed == 499
+  expect site.visits() == [0, 1, 2, 0] and site.delivered() + site.vehicle.missed == 499
   expect site.vehicle.missed == 22 and site.sessions[0].counts().overflowed == 22
 }
 
@@ -52,15 +52,15 @@ test "beside a point that works, no others keep a vehicle from its packets" (
   masts = [Mast { level }] + others.map(((strength, health)) => Mast { level: strength, health })
   var site = TimedSite.new(masts)
   for seconds in [2, 4, 6] {
-    before = site.delivered
+    before = site.delivered()
     site.run_until(1s * seconds)
-    expect site.delivered > before
+    expect site.delivered() > before
   }
 
   // By now each of them has been found out, and the vehicle gets every packet that's sent.
-  (visits, delivered) = (site.visits(), site.delivered)
+  (visits, delivered) = (site.visits(), site.delivered())
   site.run_until(8s)
-  expect site.visits() == visits and site.delivered == delivered + 200
+  expect site.visits() == visits and site.delivered() == delivered + 200
   expect visits.all(
     point => visits.count(other => other == point) == 1 or masts[point].health is :works
   )

@@ -15,15 +15,15 @@ test "beside two points with no wire, a third that's mended at 3 s is serving by
 
   var site = TimedSite.new(masts, each(4..=50) - masts.size, Setup { turn })
   site.run_until(4900ms)
-  before = site.delivered
+  before = site.delivered()
   site.run_until(5s)
-  expect site.vehicle.visit()?.point == 0 and site.delivered >= before + 9
+  expect site.vehicle.visit()?.point == 0 and site.delivered() >= before + 9
 }
 
 // Runs until the vehicle gets a packet, or has made this many more handovers.
 fn TimedSite.run_for_handovers(edit self, count: Int) {
-  (moves, delivered) = (@moves.size, @delivered)
-  while @moves.size < moves + count and @delivered == delivered {
+  (moves, delivered) = (@moves.size, @delivered())
+  while @moves.size < moves + count and @delivered() == delivered {
     expect @elapsed < 1h
     @run_until(@elapsed + @setup.turn)
   }
@@ -71,7 +71,7 @@ test "whatever the list and the radio, a point that starts to work is soon tried
   before = site.moves.size
   two_rounds = 2 * in_range + 1
   site.run_for_handovers(4 * masts.size + two_rounds)
-  expect site.delivered > 0 and site.vehicle.visit()?.point == Point(mended)
+  expect site.delivered() > 0 and site.vehicle.visit()?.point == Point(mended)
 
   // If every visit has failed, a point that was tried and has stayed in range needs no finding.
   if was_tried and not is_hidden and site.moves.all(move => move.reason is not :better_signal) {

@@ -85,7 +85,9 @@ fn any_masts(edit rng: random.Rng, slowest: Duration) -> List<Mast> {
 
 fn TimedSite.expect_no_loss(self) {
   expect @timeouts() == 0 and @vehicle.missed == 0 and @total(counts => counts.stale) == 0
-  expect @route.sent - @delivered <= @setup.hop / @setup.interval + 2  // The rest are on their way.
+
+  // The rest are on their way.
+  expect @route.sent - @delivered() <= @setup.hop / @setup.interval + 2
 }
 
 test "with the advised pause, no run of handovers on sound wires loses anything" (seed: u32) {

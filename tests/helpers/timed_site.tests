@@ -17,6 +17,9 @@ pub data Mast {
 
 pub data Move { to: Point, at: Duration, reason: Reason }
 
+// A packet that the vehicle took. Its payload is the time that it was sent.
+pub data Delivery { sent_at: Duration, taken_at: Duration, point: Point }
+
 pub data Setup {
   turn: Duration = 2ms,       // How long a poll or a scan takes.
   hop: Duration = 2ms,        // How long a wired message takes.
@@ -29,36 +32,42 @@ pub data TimedSite {
   setup: Setup,
   masts: List<Mast>,
   vehicle: Vehicle,
-  route: Route<Int> = Route<Int>.new(),
-  sessions: List<Session<Int>>,
-  wire: Deque<(Duration, Outgoing<Int>)> = Deque(),  // Each message is kept with when it arrives.
+  route: Route<Duration> = Route<Duration>.new(),
+  sessions: List<Session<Duration>>,
+  // A part that's off does nothing, and whatever reaches it is lost.
+  is_vehicle_on: Bool = true,
+  is_gateway_on: Bool = true,
+  // Each message is kept with when it arrives.
+  wire: Deque<(Duration, Outgoing<Duration>)> = Deque(),
   elapsed: Duration = 0s,
   moves: List<Move> = [],
-  delivered: Int = 0,
+  sent: List<Duration> = [],
+  deliveries: List<Delivery> = [],
 }
 
 // The vehicle scans from point 0 on. It also lists `unheard` more points, which are out of range.
 pub fn TimedSite.new(masts: [Mast], unheard: Size = 0, setup: Setup = Setup {}) -> TimedSite {
   points = List.filled_by(masts.size + unheard, i => u16(i))
-  sessions = points.map(point => Session<Int>.new(point, setup.limits))
+  sessions = points.map(point => Session<Duration>.new(point, setup.limits))
   TimedSite { setup, masts: copy masts, vehicle: Vehicle.new(points, setup.settings), sessions }
 }
 
 pub fn TimedSite.run_until(edit self, end: Duration) {
   while @elapsed < end {
     @carry()
-    if @elapsed.ms() % @setup.interval.ms() == 0 { @send() }
-    if @elapsed.ms() % @setup.turn.ms() == 0 { @use_radio() }
+    if @is_gateway_on and @elapsed.ms() % @setup.interval.ms() == 0 { @send() }
+    if @is_vehicle_on and @elapsed.ms() % @setup.turn.ms() == 0 { @use_radio() }
     @elapsed += 1ms
   }
 }
 
 fn TimedSite.send(edit self) {
-  envelope = @route.send(0) catch roaming.NotAttached {} { return }
+  envelope = @route.send(@elapsed) catch roaming.NotAttached {} { return }
+  @sent.push(@elapsed)
   @post(:to_point(envelope))
 }
 
-fn TimedSite.post(edit self, take outgoing: Outgoing<Int>, hop: Duration? = none) {
+fn TimedSite.post(edit self, take outgoing: Outgoing<Duration>, hop: Duration? = none) {
   due = @elapsed + (hop else @setup.hop)
   @wire.insert(@wire.count(((other, _)) => other <= due), (due, outgoing))
 }
@@ -67,7 +76,7 @@ fn TimedSite.post(edit self, take outgoing: Outgoing<Int>, hop: Duration? = none
 fn TimedSite.carry(edit self) {
   while @wire.first() is some((due, _)) and due <= @elapsed {
     match @wire.remove(0).1 {
-      :to_gateway(request) => if @route.switch(request) is some(envelope) {
+      :to_gateway(request) => if @is_gateway_on and @route.switch(request) is some(envelope) {
         @post(:to_point(envelope))
       }
       :to_point(envelope) => if @health(envelope.to.point) is not :has_no_wire {
@@ -112,10 +121,17 @@ fn TimedSite.use_radio(edit self) {
   answer = if is_heard { @sessions[point].answer(poll, now) } else { none }
   @flush(point)
   if answer is some(reply) {
-    if @vehicle.receive(reply, @masts[point].level, now) is not none { @delivered += 1 }
+    packet = @vehicle.receive(reply, @masts[point].level, now) else return
+    @deliveries.push(Delivery { sent_at: packet.payload, taken_at: @elapsed, point })
   } else {
     @vehicle.note_no_reply(now)
   }
+}
+
+pub fn TimedSite.delivered(self) -> Int { @deliveries.size }
+
+pub fn TimedSite.taken_since(self, time: Duration) -> List<Delivery> {
+  @deliveries.filter(delivery => delivery.taken_at >= time)
 }
 
 pub fn TimedSite.visits(self) -> List<Point> { @moves.map(move => move.to) }
