@@ -3,19 +3,60 @@ import ./helpers { at }
 
 const points: [Point; 6] = [0, 1, 2, 3, 4, 5]
 const unsmoothed = Settings { smoothing: 0s }
+const lost_by_time = Settings { ..unsmoothed, lost_polls: 1 }  // No count of polls delays a loss.
 
-// A vehicle that has joined point 0, at -70 dBm. By default, time alone decides if its link is
-// lost.
-fn joined(settings: Settings = Settings { ..unsmoothed, lost_polls: 1 }) -> Vehicle {
+// The points that a vehicle can hear, and how well.
+type Audible = List<(Point, Dbm)>
+
+// A vehicle that has joined its first point, at 0 ms. The helpers below all carry on from this.
+fn joined(settings: Settings = lost_by_time, point: Point = 0, reading: Dbm = -70) -> Vehicle {
   var vehicle = Vehicle.new(points, settings)
-  vehicle.note_scan(0, -70, at(0s))
-  expect vehicle.roam(at(0s)) == Handover { from: none, to: 0, reason: :first_link }
+  vehicle.note_scan(point, reading, at(0s))
+  expect vehicle.roam(at(0s)) == Handover { from: none, to: point, reason: :first_link }
   vehicle
 }
 
+// A reply to the visit with this number and point. It has a packet, and nothing more waits.
 fn reply(number: Size, point: Point, sequence: Size) -> Reply<Int> {
   Reply { visit: Visit { number, point }, packet: Packet { sequence, payload: 0 }, has_more: false }
 }
+
+// Five polls go unanswered in the 60 ms from `since`, and then the vehicle hears these points.
+// Returns the one that it moves to, which has yet to answer.
+fn Vehicle.lose_link(edit self, since: Duration, audible: Audible) -> Point? {
+  for i in 0..5 { @note_no_reply(at(since + 15ms * i)) }
+  for (point, reading) in audible { @note_scan(point, reading, at(since + 60ms)) }
+  @roam(at(since + 60ms))?.to
+}
+
+// The vehicle visits these points in turn. It loses a link each second, and the next point answers.
+fn Vehicle.drive(edit self, route: [Point], since: Duration = 0s) {
+  for i, point in route {
+    expect @lose_link(since + 1s * i, [(point, -70)]) == point
+    _ = @receive(reply(@visit_number, point, 1), -70, at(since + 1s * i + 60ms))
+  }
+}
+
+// A poll goes unanswered at each of these times, and is followed by a scan. Returns the points that
+// were scanned.
+fn Vehicle.scans(edit self, times: [Duration], audible: Audible = []) -> List<Point> {
+  times.filter_map(time => {
+    @note_no_reply(at(time))
+    point = try @next_scan(at(time))
+    @note_scan(point, audible.first_where(((heard, _)) => heard == point)?.1, at(time))
+    point
+  })
+}
+
+// A vehicle that's at point 0 from 120 ms, after visits that failed at these two louder points.
+fn after_failing_at(first: Point, second: Point, settings: Settings = Settings {}) -> Vehicle {
+  var vehicle = joined(settings, first, -50)
+  expect vehicle.lose_link(0s, [(second, -50)]) == second
+  expect vehicle.lose_link(60ms, [(0, -70)]) == 0
+  vehicle
+}
+
+// Joining, and taking packets.
 
 test "a vehicle that has heard nothing has nobody to poll" {
   var vehicle = Vehicle.new(points)
@@ -89,11 +130,13 @@ test "a link that fades is left for a better one, however weak its replies get" 
 
 test "a late reply from an earlier visit is no reading of either point" {
   var vehicle = joined()
-  vehicle.move_to(1, 0s)
+  vehicle.drive([1])
   before = vehicle.signals
   _ = vehicle.receive(reply(1, 0, 1), -20, at(100ms))
   expect vehicle.signals == before
 }
+
+// Losing a link.
 
 test "a lost link is left at once, even for a weaker point" {
   var vehicle = joined()
@@ -148,7 +191,7 @@ test loss_time {
 }
 
 test "a strong link isn't left because a slow radio drops one poll in ten" {
-  var vehicle = on_trial(), rng = random.new(1), handovers = 0
+  var vehicle = joined(Settings {}, 1, -50), rng = random.new(1), handovers = 0
   for turn in 1..=1000 {
     now = at(60ms * turn)
     if vehicle.roam(now) is not none { handovers += 1 }
@@ -168,8 +211,7 @@ test "a strong link isn't left because a slow radio drops one poll in ten" {
 
 test "a late reply from an earlier visit doesn't end a silence, even at the same point" {
   var vehicle = joined()
-  vehicle.move_to(1, 0s)
-  vehicle.move_to(0, 1s)
+  vehicle.drive([1, 0])
   vehicle.note_no_reply(at(2s))
   _ = vehicle.receive(each(reply(1, 0, 2), reply(2, 1, 2)), -70, at(2030ms))
   vehicle.note_no_reply(at(2060ms))
@@ -182,6 +224,8 @@ test "one missed poll and a long sleep don't lose the link" {
   vehicle.note_scan(1, -60, at(1h))
   expect vehicle.roam(at(1h)) is none
 }
+
+// Scanning, and learning which point follows which.
 
 test "a vehicle with no access point scans without a break" {
   var vehicle = Vehicle.new(points)
@@ -214,98 +258,54 @@ test "each unanswered poll allows one scan, even with packets waiting" {
 
 test "after a handover the new point is polled before anything is scanned" {
   var vehicle = joined()
-  vehicle.move_to(1, 1s, answers: false)
+  expect vehicle.lose_link(1s, [(1, -70)]) == 1
   expect vehicle.next_scan(at(2s)) is none
-}
-
-fn Vehicle.scans(edit self, count: Size, elapsed: Duration) -> List<Point> {
-  List.filled(count, 0).filter_map(_ => {
-    @note_no_reply(at(elapsed))
-    @next_scan(at(elapsed))
-  })
 }
 
 test "the strongest neighbor gets every other scan" {
   var vehicle = joined()
   vehicle.note_scan(4, -65, at(0s))
   vehicle.note_scan(2, -80, at(0s))
-  expect vehicle.scans(6, 0s) == [4, 1, 4, 2, 4, 3]
-}
-
-// Loses the link, and moves to a point that then answers or doesn't.
-fn Vehicle.move_to(edit self, point: Point, elapsed: Duration, answers: Bool = true) {
-  @note_no_reply(at(elapsed))
-  now = at(elapsed + 60ms)
-  @note_no_reply(now)
-  @note_scan(point, -70, now)
-  expect @roam(now)?.to == point
-  if answers { _ = @receive(reply(@visit_number, point, 1), -70, now) }
+  expect vehicle.scans([0s; 6], [(4, -65), (2, -80)]) == [4, 1, 4, 2, 4, 3]
 }
 
 test "the point that usually comes next is scanned before it's in range" {
   var vehicle = joined()
-  for i, point in [Point(1), 5, 1] { vehicle.move_to(point, 1s * i) }
+  vehicle.drive([1, 5, 1])
   expect vehicle.likely_after(1) == 5 and vehicle.likely_after(5) == 1
-  expect vehicle.scans(6, 1m) == [5, 0, 5, 2, 5, 3]
-}
-
-// A vehicle that's back at point 0, having left it for each of these in turn.
-fn back_from(trips: [Point]) -> Vehicle {
-  var vehicle = joined()
-  _ = vehicle.receive(reply(1, 0, 1), -70, at(0s))
-  for i, point in trips {
-    vehicle.move_to(point, 2s * i)
-    vehicle.move_to(0, 2s * i + 1s)
-  }
-
-  vehicle
+  expect vehicle.scans([1m; 6]) == [5, 0, 5, 2, 5, 3]
 }
 
 // The sweep covers only points 0 to 5, so a scan of any other came from the shortlist.
 test "the shortlist has the strongest neighbor and the three likeliest followers" {
-  var vehicle = back_from([13, 10, 10, 10, 10, 11, 11, 12])
+  var vehicle = joined()
+  _ = vehicle.receive(reply(1, 0, 1), -70, at(0s))
+  for i, point in [Point(13), 10, 10, 10, 10, 11, 11, 12] { vehicle.drive([point, 0], 2s * i) }
   vehicle.note_scan(20, -65, at(1m))
   vehicle.note_scan(21, -80, at(1m))
-  expect vehicle.scans(16, 1m) == [20, 1, 10, 2, 11, 3, 12, 4, 20, 5, 10, 1, 11, 2, 12, 3]
+  expect vehicle.scans([1m; 16], [(20, -65), (21, -80)])
+    == [20, 1, 10, 2, 11, 3, 12, 4, 20, 5, 10, 1, 11, 2, 12, 3]
 }
 
 test "a point that never answered isn't learned" {
   var vehicle = joined()
-  vehicle.move_to(1, 1s)
-  vehicle.move_to(2, 2s, answers: false)
-  vehicle.move_to(3, 3s)
+  vehicle.drive([1], since: 1s)
+  expect vehicle.lose_link(2s, [(2, -70)]) == 2
+  vehicle.drive([3], since: 3s)
   expect vehicle.likely_after(1) == 3 and vehicle.likely_after(2) is none
 }
 
-// Five polls go unanswered, and the last is 60 ms after the first.
-fn Vehicle.lose_link(edit self, since: Duration) {
-  for i in 0..5 { @note_no_reply(at(since + 15ms * i)) }
-}
-
-// Loses the link, hears these points, and returns the one that it moves to.
-fn Vehicle.escape(edit self, since: Duration, heard: [(Point, Dbm)]) -> Point? {
-  @lose_link(since)
-  for (point, reading) in heard { @note_scan(point, reading, at(since + 60ms)) }
-  @roam(at(since + 60ms))?.to
-}
-
-// A vehicle that has joined point 1, at -50 dBm.
-fn on_trial(settings: Settings = Settings {}) -> Vehicle {
-  var vehicle = Vehicle.new(points, settings)
-  vehicle.note_scan(1, -50, at(0s))
-  expect vehicle.roam(at(0s))?.to == 1
-  vehicle
-}
+// Avoiding points where visits have failed.
 
 // The vehicle joins point 1, loses the link and moves to point 0, which is 20 dB weaker. Returns
 // the millisecond at which it moves back.
 fn return_time(settings: Settings, silent_from: Duration, packet: Packet<Int>?) -> Int? {
-  var vehicle = on_trial(settings)
+  var vehicle = joined(settings, 1, -50)
   if packet is not none {
     _ = vehicle.receive(Reply { ..reply(1, 1, 1), packet }, -50, at(0s))
   }
 
-  expect vehicle.escape(silent_from, [(0, -70)]) == 0
+  expect vehicle.lose_link(silent_from, [(0, -70)]) == 0
   for ms in silent_from.ms() + 60..40_000 {
     if (ms - silent_from.ms()) % 100 == 0 { vehicle.note_scan(1, -50, at(1ms * ms)) }
     if vehicle.roam(at(1ms * ms)) is some(handover) {
@@ -328,27 +328,20 @@ test return_time {
   Settings { avoid_for: 0s }, 0s, none                => 600
 }
 
-// A vehicle that's at point 0, after visits that failed at point 1 and then at point 2.
-fn after_two_failures(settings: Settings = Settings {}) -> Vehicle {
-  var vehicle = on_trial(settings)
-  expect vehicle.escape(0s, [(2, -50)]) == 2 and vehicle.escape(60ms, [(0, -70)]) == 0
-  vehicle
-}
-
 test "after a lost link, an avoided point is the last resort, and the first to fail goes first" {
-  var vehicle = after_two_failures(each(Settings {}, unsmoothed))
+  var vehicle = after_failing_at(1, 2, each(Settings {}, unsmoothed))
   var luckier = copy vehicle
-  expect vehicle.escape(120ms, [(1, -60), (2, -50)]) == 1
-  expect luckier.escape(120ms, [(1, -60), (2, -50), (3, -90)]) == 3
+  expect vehicle.lose_link(120ms, [(1, -60), (2, -50)]) == 1
+  expect luckier.lose_link(120ms, [(1, -60), (2, -50), (3, -90)]) == 3
 }
 
 test "when nothing is avoided, a lost link is left for the strongest point" {
-  var vehicle = after_two_failures(Settings { smoothing: 0s, avoid_for: 0s })
-  expect vehicle.escape(120ms, [(1, -60), (2, -50), (3, -90)]) == 2
+  var vehicle = after_failing_at(1, 2, Settings { smoothing: 0s, avoid_for: 0s })
+  expect vehicle.lose_link(120ms, [(1, -60), (2, -50), (3, -90)]) == 2
 }
 
 test "points that all fail are tried in turn, even if no time passes" {
-  var vehicle = on_trial(Settings { lost_after: 0s }), tried = List<Point>()
+  var vehicle = joined(Settings { lost_after: 0s }, 1, -50), tried = List<Point>()
   for _ in 0..7 {
     for _ in 0..5 { vehicle.note_no_reply(at(0s)) }
     for point in points[..3] { vehicle.note_scan(point, i8(-70 + Int(point)), at(0s)) }
@@ -359,15 +352,15 @@ test "points that all fail are tried in turn, even if no time passes" {
 }
 
 test "a point is still avoided after a scan has missed it" {
-  var vehicle = after_two_failures()
+  var vehicle = after_failing_at(1, 2)
   vehicle.note_scan(1, none, at(1s))
   for elapsed in [2s, 2500ms] { vehicle.note_scan(1, -50, at(elapsed)) }
   expect vehicle.roam(at(2500ms)) is none
 }
 
 test "a point that has been joined again, and didn't fail, is no longer avoided" {
-  var vehicle = after_two_failures(unsmoothed)
-  expect vehicle.escape(120ms, [(1, -60)]) == 1
+  var vehicle = after_failing_at(1, 2, unsmoothed)
+  expect vehicle.lose_link(120ms, [(1, -60)]) == 1
 
   // This visit brings no packet either, and even drops a poll, but it's left as a working link.
   vehicle.note_no_reply(at(180ms))
@@ -378,41 +371,27 @@ test "a point that has been joined again, and didn't fail, is no longer avoided"
 }
 
 test "an avoided point isn't the shortlist's strongest neighbor, but is still swept" {
-  var vehicle = after_two_failures()
+  var vehicle = after_failing_at(1, 2)
   vehicle.note_scan(4, -80, at(120ms))
-  expect vehicle.scans(6, 120ms) == [4, 1, 4, 2, 4, 3]
+  expect vehicle.scans([120ms; 6], [(1, -50), (2, -50), (4, -80)]) == [4, 1, 4, 2, 4, 3]
 }
 
-// Each of `count` polls goes unanswered, and is followed by a scan that hears only these points.
-fn Vehicle.search(edit self, count: Size, audible: [Point], elapsed: Duration) -> List<Point> {
-  List.filled(count, 0).filter_map(_ => {
-    point = try @scans(1, elapsed).first()
-    @note_scan(point, if audible.has(point) { -60 } else { none }, at(elapsed))
-    point
-  })
-}
-
-// The vehicle has failed at points 11 and 12, which the sweep doesn't cover, and is at point 0.
-fn failed_off_the_list() -> Vehicle {
-  var vehicle = Vehicle.new(points)
-  vehicle.note_scan(11, -50, at(0s))
-  vehicle.roam(at(0s))
-  expect vehicle.escape(0s, [(12, -50)]) == 12 and vehicle.escape(60ms, [(0, -70)]) == 0
-  vehicle
-}
+// Scanning while visits keep failing. The sweep never reaches points 11 to 13.
 
 test "while visits fail, the first in range to have failed is scanned before the link is lost" {
   (audible, scanned): (List<Point>, List<Point>) =
     each(([11, 12], [1, 2, 3, 11, 4, 5]), ([12], [1, 2, 3, 11, 12, 4]))
-  var vehicle = failed_off_the_list()
-  expect vehicle.search(6, audible, 900ms) == scanned
+  var vehicle = after_failing_at(11, 12)
+  expect vehicle.scans([900ms; 6], audible.map(point => (point, Dbm(-60)))) == scanned
 }
 
 test "once a visit brings a packet, the points that failed before it get no extra scan" {
-  var vehicle = failed_off_the_list()
+  var vehicle = after_failing_at(11, 12)
   _ = vehicle.receive(reply(3, 0, 1), -70, at(120ms))
-  expect vehicle.search(6, [11, 12], 900ms) == [1, 2, 3, 4, 5, 1]
+  expect vehicle.scans([900ms; 6], [(11, -60), (12, -60)]) == [1, 2, 3, 4, 5, 1]
 }
+
+// A plain model of leaving a working link.
 
 type Nearby = Point where it <= 2
 type Strength = Dbm where -76 <= it <= -62
