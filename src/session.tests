@@ -140,6 +140,20 @@ test "a point that's left twice sends both markers, even if only the later one r
   expect session.drain() == [onward(3, :end_marker), onward(5, :end_marker)]
 }
 
+test "a point that's left three times sends each marker once it has had its own or a later one" {
+  var session = Session<Int>.new(here)
+  for number in [2, 4, 6] {
+    _ = session.offer(poll(number, 0))
+    session.hand_release(number)
+    expect session.drain() == [request_for(number)]
+  }
+
+  session.hand(4, :end_marker)
+  expect session.drain() == [onward(3, :end_marker), onward(5, :end_marker)]
+  session.hand(6, :end_marker)
+  expect session.drain() == [onward(7, :end_marker)]
+}
+
 test "once packets come for the vehicle's return, they stay, and only the marker goes" {
   var session = serving([1])
   _ = session.offer(poll(3, 0))

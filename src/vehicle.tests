@@ -21,12 +21,16 @@ fn reply(number: Size, point: Point, sequence: Size) -> Reply<Int> {
   Reply { visit: Visit { number, point }, packet: Packet { sequence, payload: 0 }, has_more: false }
 }
 
-// Five polls go unanswered in the 60 ms from `since`, and then the vehicle hears these points.
-// Returns the one that it moves to, which has yet to answer.
+// The vehicle hears these points. Returns the one that it moves to, which has yet to answer.
+fn Vehicle.roam_among(edit self, time: Duration, audible: Audible) -> Point? {
+  for (point, reading) in audible { @note_scan(point, reading, at(time)) }
+  @roam(at(time))?.to
+}
+
+// The same, after five polls have gone unanswered in the 60 ms from `since`.
 fn Vehicle.lose_link(edit self, since: Duration, audible: Audible) -> Point? {
   for i in 0..5 { @note_no_reply(at(since + 15ms * i)) }
-  for (point, reading) in audible { @note_scan(point, reading, at(since + 60ms)) }
-  @roam(at(since + 60ms))?.to
+  @roam_among(since + 60ms, audible)
 }
 
 // The vehicle visits these points in turn. It loses a link each second, and the next point answers.
@@ -389,6 +393,41 @@ test "once a visit brings a packet, the points that failed before it get no extr
   var vehicle = after_failing_at(11, 12)
   _ = vehicle.receive(reply(3, 0, 1), -70, at(120ms))
   expect vehicle.scans([900ms; 6], [(11, -60), (12, -60)]) == [1, 2, 3, 4, 5, 1]
+}
+
+// One unanswered poll loses this vehicle's link. It has failed at point 11, and is at point 12 from
+// 10 ms.
+fn after_one_quick_failure() -> Vehicle {
+  var vehicle = joined(Settings { lost_after: 0s, lost_polls: 1 }, 11, -60)
+  vehicle.note_no_reply(at(10ms))
+  expect vehicle.roam_among(10ms, [(12, -60)]) == 12
+  vehicle
+}
+
+test "every other failing visit leaves its silence's first scan to the sweep" {
+  var vehicle = after_one_quick_failure()
+  expect vehicle.scans([20ms], [(11, -60)]) == [11]
+  expect vehicle.roam_among(20ms, [(13, -60)]) == 13
+  expect vehicle.scans([30ms, 40ms]) == [0, 11]
+}
+
+test "in a long silence, the point to try next is scanned again before it's forgotten" {
+  var vehicle = joined(Settings { lost_after: 1s, lost_polls: 2 }, 11, -60)
+  for time in [0s, 1s] { vehicle.note_no_reply(at(time)) }
+  expect vehicle.roam_among(1s, [(12, -60)]) == 12
+  expect vehicle.scans([1100ms, 1350ms, 1351ms], [(11, -60)]) == [11, 0, 11]
+}
+
+test "a visit that brings a packet ends the run of failures, even if the next one fails" {
+  (replies, scanned) = each((true, [Point(0), 1, 2]), (false, [Point(0), 11, 12]))
+  var vehicle = after_one_quick_failure()
+  if replies {
+    expect vehicle.receive(reply(2, 12, 1), -60, at(12ms)) is not none
+  }
+
+  vehicle.note_no_reply(at(20ms))
+  expect vehicle.roam_among(20ms, [(13, -60)]) == 13
+  expect vehicle.scans([600ms, 610ms, 620ms]) == scanned
 }
 
 // A plain model of leaving a working link.

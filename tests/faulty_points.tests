@@ -42,6 +42,16 @@ test "two cut wires in a row overflow the buffer, and each packet that's missed 
   expect site.vehicle.missed == 22 and site.sessions[0].counts().overflowed == 22
 }
 
+test "a wire that's cut in the middle of a visit stops the packets, and nothing shows it" {
+  var site = TimedSite.new([Mast { level: -50 }, Mast { level: -52 }])
+  site.run_until(1s)
+  site.masts[0].health = :has_no_wire
+  site.run_until(10s)
+  expect site.delivered() > 0 and site.taken_since(1s) == []
+  expect site.visits() == [0] and site.vehicle.has_working_link()
+  expect site.vehicle.missed == 0 and site.timeouts() == 0
+}
+
 type Strength = Dbm where -90 <= it <= -40
 type Others = List<(Strength, Health)> where it.size <= 4
 

@@ -52,3 +52,17 @@ test "service returns after both have been off, and the new gateway sees no rest
   expect site.taken_since(21500ms)[0].taken_at <= 21600ms and site.route.restarts == 0
   expect site.deliveries.map(delivery => delivery.sent_at) == site.sent
 }
+
+test "a vehicle that joins while the gateway is off avoids a good point for 30 s" {
+  var site = TimedSite.new([Mast { level: -50 }, Mast { level: -80 }])
+  site.is_gateway_on = false
+  site.run_until(400ms)
+  site.is_gateway_on = true
+  site.run_until(500ms)
+  expect site.visits() == [0, 1] and site.deliveries.last()?.point == 1
+
+  site.run_until(30s)
+  expect site.visits() == [0, 1]
+  site.run_until(31s)
+  expect site.visits() == [0, 1, 0] and site.vehicle.missed == 0
+}

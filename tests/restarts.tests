@@ -88,3 +88,32 @@ test "an old gateway's late packet is stale, and the new one's lost packet is mi
   expect site.poll(1006ms) is none and site.vehicle.missed == 1
   expect site.sessions[0].counts() == Counts { arrived: 6, delivered: 5, stale: 1 }
 }
+
+test "a vehicle that restarts without raising its number can get nothing at all" {
+  var site = ScriptedSite.new()
+  site.move_to(1, 100ms)
+  site.move_to(0, 200ms)
+  site.vehicle = Vehicle.new([0, 1, 2])
+  site.vehicle.note_scan(0, -60, at(250ms))
+  expect site.vehicle.roam(at(250ms))?.to == 0
+  site.send(["A"])
+
+  poll = site.vehicle.poll() else panic("the vehicle has joined")
+  for time in [300ms, 2s] { expect site.sessions[0].answer(poll, at(time)) is none }
+  expect site.sessions[0].waiting() == 1 and site.sessions[0].next_outgoing() is none
+  expect site.route.restarts == 0
+}
+
+test "a gateway that restarts without raising its number loses packets that aren't missed" {
+  var site = ScriptedSite.new()
+  site.send(["A", "B"])
+  expect site.poll(2ms)?.payload == "A" and site.poll(4ms)?.payload == "B"
+  expect site.poll(6ms) is none
+
+  site.route = Route<Text>.new()
+  expect site.poll(1000ms) is none
+  site.send(["C", "D", "E"])
+  expect site.poll(1002ms)?.payload == "E" and site.poll(1004ms) is none
+  expect site.vehicle.missed == 0
+  expect site.sessions[0].counts() == Counts { arrived: 5, delivered: 3, stale: 2 }
+}

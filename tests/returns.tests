@@ -1,15 +1,6 @@
 // A vehicle comes back to its point from one with no wire, so the gateway never knew that it left.
-import roaming { Counts, Point }
-import /src/helpers { at }
+import roaming { Counts }
 import ./helpers/scripted_site { ScriptedSite }
-
-// The vehicle's link is lost in the 60 ms before this, and it first polls the new point now.
-fn ScriptedSite.move_to(edit self, point: Point, time: Duration, loses_request: Bool = false) {
-  for before in reverse 0..5 { @vehicle.note_no_reply(at(time - 15ms * before)) }
-  @loses_requests = loses_request
-  @join(point, time)
-  @loses_requests = false
-}
 
 // What the vehicle takes when it polls every 2 ms, for 40 ms.
 fn ScriptedSite.take_from(edit self, first: Duration) -> List<Text> {

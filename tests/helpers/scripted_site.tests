@@ -30,6 +30,14 @@ pub fn ScriptedSite.join(edit self, point: Point, time: Duration) {
   expect @vehicle.roam(at(time))?.to == point and @poll(time) is none
 }
 
+// The vehicle's link is lost in the 60 ms before this, and it first polls the new point now.
+pub fn ScriptedSite.move_to(edit self, point: Point, time: Duration, loses_request: Bool = false) {
+  for before in reverse 0..5 { @vehicle.note_no_reply(at(time - 15ms * before)) }
+  @loses_requests = loses_request
+  @join(point, time)
+  @loses_requests = false
+}
+
 pub fn ScriptedSite.send(edit self, payloads: [Text]) {
   for payload in payloads { @deliver(@route.send(payload)) }
 }
