@@ -1,7 +1,9 @@
 // A running session's capacity is changed.
 import roaming { Counts, Point, Route, TooManyWaiting, Vehicle }
 import /src/helpers { at }
+import ./helpers/network { Network }
 import ./helpers/scripted_site { ScriptedSite }
+import ./helpers/steps { Odds, Step, long_run }
 
 // A change has nothing to send.
 fn ScriptedSite.resize(edit self, point: Point, capacity: Int) {
@@ -128,4 +130,23 @@ test "fewer places than there are packets waiting are refused, until the packets
   site.resize(0, 2)
   site.expect_only(["C"], 6ms)
   expect site.sessions[0].counts() == Counts { arrived: 3, delivered: 3 }
+}
+
+type ResizingStep = Step where it.is_ordinary() or it is :resize(_, _)
+
+fn check_resizing(steps: [Step]) {
+  var network = Network.new(4)
+  network.run(steps)
+  network.settle()
+  network.expect_only_overflows_lost()
+}
+
+test "as capacities change on sound wires, only a counted overflow loses a packet" (
+  steps: List<ResizingStep>,
+) {
+  check_resizing(steps)
+}
+
+test "the same holds of changing capacities over long runs" (seed: u32) {
+  check_resizing(long_run(seed, Odds { resize: 0.3 }))
 }

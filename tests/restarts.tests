@@ -1,7 +1,9 @@
-// A vehicle or the gateway restarts alone.
+// A vehicle or the gateway restarts, alone or among other upsets.
 import roaming { Counts, Envelope, Packet, Point, Poll, Request, Route, Start, Vehicle, Visit }
 import /src/helpers { at }
+import ./helpers/network { Network }
 import ./helpers/scripted_site { ScriptedSite }
+import ./helpers/steps { Odds, Step, Tight, faulty, long_run, room_for }
 
 // The gateway has sent A to D. The vehicle has taken A and B at point 0, and has yet to confirm B.
 fn partly_served() -> ScriptedSite {
@@ -116,4 +118,76 @@ test "a gateway that restarts without raising its number loses packets that aren
   expect site.poll(1002ms)?.payload == "E" and site.poll(1004ms) is none
   expect site.vehicle.missed == 0
   expect site.sessions[0].counts() == Counts { arrived: 5, delivered: 3, stale: 2 }
+}
+
+test "a gateway that restarts in a handover can't release the old point, or count its packets" {
+  var network = Network.new(8)
+  network.run([:send, :deliver_all, :join(1), :restart_gateway(0)])
+  network.settle()
+  expect network.delivered == [2] and network.vehicle.missed == 0
+  expect network.sessions[0].waiting() == 1 and network.sessions[1].timeouts == 0
+
+  network.run([:join(0), :deliver_all, :poll])
+  expect network.delivered == [2] and network.sessions[0].counts().stale == 1
+}
+
+test "an old gateway's packets are still forwarded when the new one makes a handover" {
+  var network = Network.new(8)
+  network.run([:send, :send, :deliver_all, :restart_gateway(0)])
+  network.now += network.limits.check_in_interval
+  network.run([:lose_reply, :deliver_all, :send, :join(1), :deliver_all])
+  network.settle()
+  expect network.delivered == [1, 2, 3, 4] and network.sessions[0].counts().forwarded == 3
+}
+
+type RestartingStep = Step where it.is_ordinary() or it is :restart_vehicle(_, _)
+
+fn check_vehicle_restarts(capacity: Tight?, steps: [Step]) {
+  var network = Network.new(capacity else room_for(steps))
+  network.run(steps)
+  network.settle()
+  expect network.timeouts() == 0 and network.vehicle.missed <= network.overflowed()
+}
+
+test "on sound wires a vehicle's restart is an ordinary handover" (
+  capacity: Tight?,
+  steps: List<RestartingStep>,
+) {
+  check_vehicle_restarts(capacity, steps)
+}
+
+test "the same holds of a vehicle's restarts over long runs" (seed: u32, capacity: Tight?) {
+  check_vehicle_restarts(capacity, long_run(seed, Odds { restart_vehicle: 0.05 }))
+}
+
+// The network checks its own rules at each step.
+fn check_all_restarts(capacity: Tight?, steps: [Step]) {
+  var network = Network.new(capacity else room_for(steps))
+  network.run(steps)
+  network.now += network.limits.check_in_interval  // A new gateway may be waiting for a check-in.
+  network.settle()
+}
+
+test "whatever restarts, each start gets only its own packets, in order, and service returns" (
+  capacity: Tight,
+  steps: List<Step>,
+) {
+  check_all_restarts(capacity, steps)
+}
+
+test "the same holds of restarts over long runs" (seed: u32, capacity: Tight?) {
+  odds = Odds { ..faulty, restart_vehicle: 0.035, restart_gateway: 0.035, check_in: 0.035 }
+  check_all_restarts(capacity, long_run(seed, odds))
+}
+
+test "changes of capacity keep order over long runs, among faults and restarts" (seed: u32) {
+  odds = Odds {
+    ..faulty,
+    restart_vehicle: 0.02,
+    restart_gateway: 0.02,
+    check_in: 0.02,
+    resize: 0.3,
+  }
+
+  check_all_restarts(4, long_run(seed, odds))
 }
