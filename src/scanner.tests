@@ -1,6 +1,6 @@
 fn scans(points: [Point], shortlist: [Point?], serving: Point?) -> List<Point> {
   var scanner = Scanner.new(points)
-  List.filled(8, 0).filter_map(_ => scanner.next(shortlist, serving))
+  List.filled(8, 0).filter_map(_ => scanner.next_in_turn(shortlist, serving))
 }
 
 test scans {
@@ -18,6 +18,6 @@ test "no shortlist keeps a point from being swept" (
 ) {
   points: List<Point> = [0, 1, 2, 3, 4, 5]
   var scanner = Scanner.new(points)
-  scanned = shortlists.filter_map(shortlist => scanner.next(shortlist, serving))
+  scanned = shortlists.filter_map(shortlist => scanner.next_in_turn(shortlist, serving))
   expect points.all(point => scanned.has(point) == (point != serving))
 }

@@ -241,6 +241,19 @@ pub fn Signals.first_to_fail(self, max_age: Duration, now: MonotonicTime) -> Tra
     .min_by(track => @failures[track.point].visit)
 }
 
+// Of these points, the one whose failure came first, unless one has no failure to its name.
+pub fn Signals.longest_without_failing(self, points: [Point]) -> Point? {
+  before_any_visit = 0  // Visits are numbered from 1.
+  points.min_by(point => @failures.get(point)?.visit else before_any_visit)
+}
+
+// Whether this neighbor's last reading is at most this old.
+pub fn Signals.has_heard_within(self, point: Point, max_age: Duration, now: MonotonicTime) -> Bool {
+  @neighbors.any(track => track.point == point and now - track.heard_at <= max_age)
+}
+
+pub fn Signals.neighbor_points(self) -> Set<Point> { Set.of(@neighbors.map(track => track.point)) }
+
 fn Signals.strongest_where(self, is_wanted: pure fn(Track) -> Bool) -> Track? {
   claim if result is some(chosen) { @neighbors.has(chosen) and is_wanted(chosen) }
   claim every track in @neighbors {

@@ -1,8 +1,7 @@
 // The vehicle's side of a handover. It decides when to move, and takes packets only from the point
 // that it chose last.
-import ./followers { Followers }
 import ./messages { Packet, Point, Poll, Reply, Serial, Start, Visit }
-import ./scanner { Scanner }
+import ./scanner { Scanner, ShakyVisit }
 import ./settings { Dbm, Settings }
 import ./signals { Failure, Signals, Track }
 
@@ -17,8 +16,6 @@ pub type Vehicle {
   pub readonly start: Start,
   signals: Signals,
   scanner: Scanner,
-  followers: Followers = Followers.new(),
-  last_answered: Point? = none,
   // Whether the last poll left nothing to fetch, and no scan has been made since.
   is_idle: Bool = false,
   scanned_at: MonotonicTime? = none,
@@ -26,9 +23,6 @@ pub type Vehicle {
   // When this visit began, until it brings a new packet.
   on_trial_since: MonotonicTime? = none,
   silence: Silence? = none,
-  // If the last visit failed, the points that have been heard since visits began to fail, and that
-  // no scan has missed since. A track is forgotten too soon to wait for its turn.
-  in_range: Set<Point>? = none,
   // The number of the last packet that was handed to the caller, and which start of the gateway
   // sent it.
   pub readonly received: Size = 0,
@@ -131,13 +125,7 @@ pub fn Vehicle.receive<T: Owned + Copy>(
   @silence = none
   @is_idle = not reply.has_more
   @signals.hear(reply.visit.point, reading, now)
-
-  // A handover is only learned from once the new point has answered.
-  if @last_answered is some(from) and from != reply.visit.point {
-    @followers.learn(from, reply.visit.point)
-  }
-
-  @last_answered = reply.visit.point
+  @scanner.note_reply(reply.visit.point)
 
   packet = try take reply.packet
   previous = if packet.gateway_start == @gateway_start { @received } else { 0 }
@@ -173,39 +161,11 @@ pub fn Vehicle.next_scan(edit self, now: MonotonicTime) -> Point? {
   if not @may_scan(now) { return none }
   @is_idle = false
   @scanned_at = now
-  @due_for_scan(now) else @scanner.next(@shortlist(now), @signals.serving?.point)
-}
-
-// While visits keep failing, the point in range that has gone longest without failing is scanned
-// just before the link is lost, so that it may be chosen. The sweep alone could fall into step with
-// the visits, and reach that point outside every silence.
-fn Vehicle.due_for_scan(self, now: MonotonicTime) -> Point? {
-  in_range = try @in_range
-  run = try @silence
-  if not @is_failing() or run.polls + 1 < @signals.settings.lost_polls { return none }
-
-  // A silence may have just this one scan, and then the other points need their share of those.
-  if run.polls == 1 and @visit_number % 2 == 1 { return none }
-
-  others = in_range.keys().filter(point => point != @signals.serving?.point)
-  next = try others.min_by(point => @signals.failures.get(point)?.visit else 0)
-
-  // The reading has to be from this silence, and not about to be forgotten.
-  max_age = min(now - run.first, @signals.settings.forget_after / 2)
-  is_heard =
-    @signals.neighbors.any(track => track.point == next and now - track.heard_at <= max_age)
-  if is_heard { none } else { next }
-}
-
-// The points that are worth scanning more often than the sweep would.
-fn Vehicle.shortlist(self, now: MonotonicTime) -> [Point?; 4] {
-  strongest = @signals.strongest(@signals.settings.forget_after, now)?.point
-  likely = @followers.likely(@last_answered else return [strongest, none, none, none])
-  [strongest, likely[0], likely[1], likely[2]]
+  @scanner.next(@signals, @shaky_visit(), now)
 }
 
 // The point that has usually come after this one, going by this vehicle's own handovers.
-pub fn Vehicle.likely_after(self, point: Point) -> Point? { @followers.likely(point)[0] }
+pub fn Vehicle.likely_after(self, point: Point) -> Point? { @scanner.likely_after(point) }
 
 fn Vehicle.may_scan(self, now: MonotonicTime) -> Bool {
   if @signals.serving is none { return true }
@@ -228,9 +188,7 @@ pub fn Vehicle.note_scan(edit self, point: Point, reading: Dbm?, now: MonotonicT
   }
 
   if reading is some(dbm) { @signals.hear(point, dbm, now) } else { @signals.forget(point) }
-  if edit @in_range is some(in_range) {
-    if reading is none { in_range.swap_remove(point) } else { in_range.add(point) }
-  }
+  @scanner.note_scan(point, is_heard: reading is not none)
 }
 
 // Moves to another access point if it's time to. Later polls go to that one.
@@ -315,11 +273,9 @@ pub fn Vehicle.roam(edit self, now: MonotonicTime) -> ignorable Handover? {
   next = try if reason is :better_signal { @signals.challenger(now) } else { @fallback(now) }
   if from is some(left) and @has_failed() {
     @signals.note_failure(left, Failure { visit: @visit_number, left_at: now })
-    var in_range = @in_range.take() else Set.of(@signals.neighbors.map(track => track.point))
-    in_range.add(left)
-    @in_range = in_range
+    @scanner.note_failure(left, @signals)
   } else {
-    @in_range = none
+    @scanner.note_no_failure()
   }
 
   @signals.serve_from(next)
@@ -330,15 +286,17 @@ pub fn Vehicle.roam(edit self, now: MonotonicTime) -> ignorable Handover? {
   Handover { from, to: next.point, reason }
 }
 
-// Whether this visit has brought no new packet, and its link was lost soon after it began.
-fn Vehicle.has_failed(self) -> Bool { not @has_working_link() and @is_failing() }
-
-// Whether this visit will have failed if its silence goes on.
-fn Vehicle.is_failing(self) -> Bool {
-  @on_trial_since is some(joined)
-    and @silence is some(run)
-    and run.first - joined < @signals.settings.trial
+// This visit, if it's shaky: it has brought no new packet, and it's in a silence that began during
+// its trial. A reply can still save it.
+fn Vehicle.shaky_visit(self) -> ShakyVisit? {
+  run = try @silence
+  joined = try @on_trial_since
+  if run.first - joined >= @signals.settings.trial { return none }
+  ShakyVisit { number: @visit_number, silent_since: run.first, unanswered: run.polls }
 }
+
+// A shaky visit has failed once its link is lost.
+fn Vehicle.has_failed(self) -> Bool { not @has_working_link() and @shaky_visit() is not none }
 
 // A point has to have been heard lately. It takes a whole dwell's lead to replace a working link,
 // and a reading from after the silence began to replace a lost one. Being avoided only rules a
