@@ -128,9 +128,11 @@ pub fn Vehicle.receive<T: Owned + Copy>(
   @scanner.note_reply(reply.visit.point)
 
   packet = try take reply.packet
-  previous = if packet.gateway_start == @gateway_start { @received } else { 0 }
-  if packet.gateway_start < @gateway_start or packet.sequence <= previous { return none }
-  skipped = packet.sequence - previous - 1
+
+  // Each start of the gateway numbers from 1, so a later start's packets follow its own number 0.
+  previous = max(@last_taken(), Serial { start: packet.gateway_start, number: 0 })
+  if packet.serial() <= previous { return none }
+  skipped = packet.sequence - previous.number - 1
   @missed =
     Size.of(@missed + skipped) else panic("a vehicle is sent fewer than 2^56 packets in all")
   @received = packet.sequence
@@ -138,6 +140,8 @@ pub fn Vehicle.receive<T: Owned + Copy>(
   @on_trial_since = none
   packet
 }
+
+fn Vehicle.last_taken(self) -> Serial { Serial { start: @gateway_start, number: @received } }
 
 pub fn Vehicle.note_no_reply(edit self, now: MonotonicTime) {
   if edit @silence is some(run) {
