@@ -47,7 +47,9 @@ pub type Session<T: Owned + Copy> {
   request: Request? = none,  // One that has yet to be sent.
   release: Release? = none,  // The latest one.
   // The releases whose end markers haven't been sent, oldest first. There's more than one only if
-  // the vehicle has come and gone again while the first was waiting for the marker before it.
+  // the vehicle has come and gone again while the first was waiting for the marker before it. A
+  // `Deque` would take memory for the first one, in the middle of a handover, and unlike the buffer
+  // this has no capacity to set aside.
   owed: Queue<Release> = Queue<Release>.new(),
   // How many pauses were ended by `max_pause`, and not by an end marker.
   pub readonly timeouts: Size = 0,
@@ -159,11 +161,14 @@ pub fn Session.is_serving(self) -> Bool {
 
 fn Session.has_left(self) -> Bool { @release is some(release) and release.next.serial() > @visit }
 
+// The earliest visit that the gateway hasn't said is over.
+fn Session.first_open_visit(self) -> Serial { @release?.next.serial() else first_serial }
+
 // Whether a poll is for this point, and not from a visit that it knows to be over.
 fn Session.accepts(self, visit: Visit) -> Bool {
   visit.point == @point
     and visit.start >= @buffer.vehicle_start
-    and visit.serial() >= max(@visit, @release?.next.serial() else first_serial)
+    and visit.serial() >= max(@visit, @first_open_visit())
 }
 
 // Answers a poll, or returns none if this point should keep quiet. The same packet is offered until
@@ -251,39 +256,66 @@ pub fn Session.answer(edit self, poll: Poll, now: MonotonicTime) -> Reply<T>? {
   if not @accepts(poll.visit) { return none }
 
   if poll.visit.serial() > @visit {
-    @buffer.note_start(poll.visit.start)
-    @visit = poll.visit.serial()
-    @is_holding = true
-    @wire = :unheard(now)
-    @asked_at = now
-    @request = Request { visit: poll.visit, is_retry: false }
-  } else if @marked < @visit and now - @asked_at >= @max_pause {
-    if @is_holding { @timeouts += 1 }
-    @is_holding = false
+    @begin_visit(poll.visit, now)
+  } else if @is_marker_overdue(now) {
+    @time_out_pause()
 
     // It may be the request that was lost, and then no packet would ever come here.
-    @asked_at = now
-    @request = Request { visit: poll.visit, is_retry: true }
-  } else if @marked == @visit and now - @asked_at >= @check_in_interval {
+    @ask_gateway(now, is_retry: true)
+  } else if @is_check_in_due(now) {
     // A gateway that has restarted can't send until it's told where the vehicle is.
-    @asked_at = now
-    @request = Request { visit: poll.visit, is_retry: false }
+    @ask_gateway(now, is_retry: false)
   }
 
   @buffer.confirm(poll.confirmed())
 
   // Replies would keep the vehicle at a point whose wire may be cut.
-  if @wire is :unheard(since) and now - since >= @wire_timeout and @waiting() == 0 {
-    @wire = :given_up
-  }
+  if @should_go_quiet(now) { @wire = :given_up }
+  if @wire is :given_up { none } else { @reply(poll.visit) }
+}
 
-  if @wire is :given_up { return none }
+// A visit begins with a pause, and with a wire that has yet to be heard from.
+fn Session.begin_visit(edit self, visit: Visit, now: MonotonicTime) {
+  proved require visit.serial() > @visit and visit.start >= @buffer.vehicle_start
 
-  if @is_holding {
-    return Reply { visit: poll.visit, packet: none, has_more: true }
-  }
+  @buffer.note_start(visit.start)
+  @visit = visit.serial()
+  @is_holding = true
+  @wire = :unheard(now)
+  @request = none  // One that's unsent is for a visit that's over.
+  @ask_gateway(now, is_retry: false)
+}
 
-  Reply { visit: poll.visit, packet: @buffer.packets.first(), has_more: @waiting() > 1 }
+// Asks for the latest visit's packets. The next retry or check-in is timed from here.
+fn Session.ask_gateway(edit self, now: MonotonicTime, is_retry: Bool) {
+  proved require @visit > no_serial and if is_retry { not @is_holding and @timeouts > 0 }
+
+  visit = Visit { number: @visit.number, point: @point, start: @visit.start }
+  @asked_at = now
+  @request = Request { visit, is_retry }
+}
+
+fn Session.is_marker_overdue(self, now: MonotonicTime) -> Bool {
+  @marked < @visit and now - @asked_at >= @max_pause
+}
+
+// A marker can be overdue again and again, but its pause ends only once.
+fn Session.time_out_pause(edit self) {
+  if @is_holding { @timeouts += 1 }
+  @is_holding = false
+}
+
+fn Session.is_check_in_due(self, now: MonotonicTime) -> Bool {
+  @marked == @visit and now - @asked_at >= @check_in_interval
+}
+
+fn Session.should_go_quiet(self, now: MonotonicTime) -> Bool {
+  @wire is :unheard(since) and now - since >= @wire_timeout and @waiting() == 0
+}
+
+fn Session.reply(self, visit: Visit) -> Reply<T> {
+  if @is_holding { return Reply { visit, packet: none, has_more: true } }
+  Reply { visit, packet: @buffer.packets.first(), has_more: @waiting() > 1 }
 }
 
 // Takes a message from the gateway or from another access point.
@@ -319,10 +351,9 @@ pub fn Session.receive(edit self, take envelope: Envelope<T>) {
     }
 
   // Each new release is owed a marker, and doesn't displace one that's owed already.
+  spec first_open = old @release?.next.serial() else first_serial
   claim if old envelope.message is :release(next)
-      and (old @release?.next.serial() else first_serial)
-        <= old envelope.to.serial()
-        < next.serial() {
+      and first_open <= old envelope.to.serial() < next.serial() {
     @release == Release { ended: old envelope.to.serial(), next }
       and @owed.items() == (old @owed).items() + [Release { ended: old envelope.to.serial(), next }]
   } else {
@@ -332,23 +363,39 @@ pub fn Session.receive(edit self, take envelope: Envelope<T>) {
   @wire = :heard
   visit = envelope.to.serial()
   @routed = max(@routed, visit)
-  @buffer.note_start(visit.start)
+  @buffer.note_start(latest_start(envelope))
 
   // An earlier start's releases and markers still count, as a later one's marker may wait for them.
   match take envelope.message {
     :packet(packet) => @buffer.add(packet, visit.start)
-    :release(next) => {
-      @buffer.note_start(next.start)
-      if (@release?.next.serial() else first_serial) <= visit < next.serial() {
-        release = Release { ended: visit, next }
-        @release = release
-        @owed.push_back(release)
-      }
-    }
-    :end_marker => if @marked < visit <= @visit {
-      @marked = visit
-      if visit == @visit { @is_holding = false }
-    }
+    :release(next) => @note_release(Release { ended: visit, next })
+    :end_marker => @note_marker(visit)
+  }
+}
+
+// The latest start of the vehicle that an envelope names. A release names two visits.
+fn latest_start<T: Owned + Copy>(envelope: Envelope<T>) -> Start {
+  if envelope.message is :release(next) { return max(envelope.to.start, next.start) }
+  envelope.to.start
+}
+
+// A release is ignored if it's a repeat, or a later one has overtaken it.
+fn Session.note_release(edit self, release: Release) {
+  proved require release.ended <= @routed and release.next.start <= @buffer.vehicle_start
+
+  if @first_open_visit() <= release.ended < release.next.serial() {
+    @release = release
+    @owed.push_back(release)
+  }
+}
+
+// An earlier visit's marker lets this point send its own. Only the latest visit's ends the pause.
+fn Session.note_marker(edit self, visit: Serial) {
+  proved require @wire is :heard
+
+  if @marked < visit <= @visit {
+    @marked = visit
+    if visit == @visit { @is_holding = false }
   }
 }
 
