@@ -27,15 +27,15 @@ pub fn Scanner.new(points: [Point]) -> Scanner { Scanner { points: copy points }
 
 // Returns none only if there's no point to scan but the serving one.
 pub fn Scanner.next(edit self, signals: Signals, shaky: ShakyVisit?, now: MonotonicTime) -> Point? {
-  if shaky is some(visit) and @way_out(signals, visit, now) is some(point) { return point }
-  @next_in_turn(@shortlist(signals, now), signals.serving?.point)
+  @way_out(signals, shaky, now) else @next_in_turn(@shortlist(signals, now), signals.serving?.point)
 }
 
 // When a visit is about to fail as the last one did, this is the point in range that has gone
 // longest without failing. A lost link is only left for a point that was heard in its silence, and
 // the sweep could fall into step with the visits, and reach that point outside every silence.
-fn Scanner.way_out(self, signals: Signals, visit: ShakyVisit, now: MonotonicTime) -> Point? {
+fn Scanner.way_out(self, signals: Signals, shaky: ShakyVisit?, now: MonotonicTime) -> Point? {
   :failed(in_range) = @last_visit else return none
+  visit = try shaky
 
   // The vehicle may leave straight after the poll that loses the link, so the last scan that it's
   // sure of comes one poll earlier. The scans before that are left to the shortlist and the sweep.

@@ -171,10 +171,12 @@ pub fn Vehicle.next_scan(edit self, now: MonotonicTime) -> Point? {
 // The point that has usually come after this one, going by this vehicle's own handovers.
 pub fn Vehicle.likely_after(self, point: Point) -> Point? { @scanner.likely_after(point) }
 
+// A silence lifts the limit of `scan_interval`, since another point may soon be needed.
 fn Vehicle.may_scan(self, now: MonotonicTime) -> Bool {
   if @signals.serving is none { return true }
-  is_too_soon = @scanned_at is some(last) and now - last < @signals.settings.scan_interval
-  @is_idle and (@silence is not none or not is_too_soon)
+  if not @is_idle { return false }
+  if @silence is not none { return true }
+  not (@scanned_at is some(last) and now - last < @signals.settings.scan_interval)
 }
 
 // Takes what a scan heard of a point, which is none if it didn't answer. A beacon that was
@@ -191,8 +193,8 @@ pub fn Vehicle.note_scan(edit self, point: Point, reading: Dbm?, now: MonotonicT
       and @signals.neighbors == (old @signals.neighbors).filter(track => track.point != point)
   }
 
-  if reading is some(dbm) { @signals.hear(point, dbm, now) } else { @signals.forget(point) }
   @scanner.note_scan(point, is_heard: reading is not none)
+  if reading is some(dbm) { @signals.hear(point, dbm, now) } else { @signals.forget(point) }
 }
 
 // Moves to another access point if it's time to. Later polls go to that one.
