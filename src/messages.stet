@@ -32,7 +32,7 @@ pub data Poll { visit: Visit, received: Size, gateway_start: Start = 1 }
 
 pub fn Poll.confirmed(self) -> Serial { Serial { start: @gateway_start, number: @received } }
 
-// The answer to a poll. `has_more` says that other packets are waiting or being held back.
+// The answer to a poll. `has_more` says that another packet is waiting, or the point is in a pause.
 pub data Reply<T: Owned + Copy> { visit: Visit, packet: Packet<T>?, has_more: Bool }
 
 // What an access point is sent over the wired network.

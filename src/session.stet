@@ -19,7 +19,8 @@ pub data Limits {
   // How long a visit may go with no wired message before the point stops answering its polls. Set
   // this above a handover's wired hops, and below the vehicle's `trial`.
   wire_timeout: Wait = 200ms,
-  // How often to remind the gateway where the vehicle is, in case the gateway has restarted.
+  // How often a polled point reminds the gateway where the vehicle is, in case the gateway has
+  // restarted.
   check_in_interval: Duration = 1s,
 } where max_pause > 0s and check_in_interval > 0s
 

@@ -16,9 +16,10 @@ pub data Settings {
   dwell: Wait = 500ms,
   // Roughly how far back the smoothed signal looks. With 0s, readings are used as they come.
   smoothing: Smoothing = 200ms,
-  // A neighbor that goes unheard for longer than this is forgotten, along with its lead. A
-  // shortlisted point gets at least one scan in eight, so keep this above the time that eight
-  // scans really take. On a slow or busy radio, that's more than 8 * `scan_interval`.
+  // A neighbor that goes unheard for longer than this is forgotten, along with its lead. Unless
+  // visits keep failing, a shortlisted point gets at least one scan in eight, so keep this above
+  // the time that eight scans really take. On a slow or busy radio, that's over 8 *
+  // `scan_interval`.
   forget_after: Wait = 500ms,
   // A link stops counting as working once every poll for `lost_after` has gone unanswered, and at
   // least `lost_polls` in a row have.

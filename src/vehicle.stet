@@ -16,7 +16,7 @@ pub type Vehicle {
   pub readonly start: Start,
   signals: Signals,
   scanner: Scanner,
-  // Whether the last poll left nothing to fetch, and no scan has been made since.
+  // Whether this visit's last poll went unanswered or left nothing to fetch, with no scan since.
   is_idle: Bool = false,
   scanned_at: MonotonicTime? = none,
   visit_number: Size = 0,
@@ -342,7 +342,7 @@ fn Vehicle.fallback(self, now: MonotonicTime) -> Track? {
   @signals.strongest(max_age, now) else @signals.first_to_fail(max_age, now)
 }
 
-// These are for the laws in proved.stet.
+// These are for the laws in proved.stet and proofs/.
 
 // Whether a point's smoothed signal is better than the serving point's by the margin.
 pub spec fn Vehicle.hears_better(self, point: Point) -> Bool {
