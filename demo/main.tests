@@ -1,5 +1,8 @@
 import system { FakeLog, FakeStdout }
 
+const readme: [u8] = embed "../README.md"
+const source: [u8] = embed "main.stet"
+
 test "the orders that were queued at the hidden point arrive from the other" {
   var stdout = FakeStdout.new()
   code = with Console = edit stdout, Log = FakeLog.new() { main() }
@@ -13,4 +16,11 @@ test "the orders that were queued at the hidden point arrive from the other" {
     "168 ms: order 4, from point 1",
     "182 ms: order 5, from point 1",
   ]
+}
+
+test "the README shows this program and what it prints" {
+  var stdout = FakeStdout.new()
+  _ = with Console = edit stdout, Log = FakeLog.new() { main() }
+  expect readme.contains(concat(["```stet\n", source, "```"]))
+  expect readme.contains(concat(["```text\n", stdout.out, "```"]))
 }

@@ -27,7 +27,7 @@ test "a session that's given no limits has room for 32 packets" {
   expect session.waiting() == 32 and session.counts().overflowed == 8
 }
 
-test "the README's example moves at 0 ms and at 600 ms" {
+test "by default, a point that's 10 dB better from 100 ms on is joined at 600 ms" {
   var vehicle = Vehicle.new([0, 1]), moves = List<(Int, Int)>()
   start = MonotonicTime.distant_past()
   vehicle.note_scan(0, -70, start)
