@@ -18,8 +18,8 @@ pub data Settings {
   smoothing: Smoothing = 200ms,
   // A neighbor that goes unheard for longer than this is forgotten, along with its lead. Unless
   // visits keep failing, a shortlisted point gets at least one scan in eight, so keep this above
-  // the time that eight scans really take. On a slow or busy radio, that's over 8 *
-  // `scan_interval`.
+  // the time that eight scans really take. A slow or busy radio spaces them further apart than
+  // `scan_interval` does.
   forget_after: Wait = 500ms,
   // A link stops counting as working once every poll for `lost_after` has gone unanswered, and at
   // least `lost_polls` in a row have.
